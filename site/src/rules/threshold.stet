@@ -58,6 +58,18 @@ pub fn Requirement.needed(self, whole: Count) -> Int {
   max(@minimum, share.needed(whole))
 }
 
+// A requirement stays met if the part grows by at least as much as the whole does.
+pub proof fn stays_met(
+  requirement: Requirement,
+  part: Int,
+  whole: Int,
+  new_part: Int,
+  new_whole: Int,
+) {
+  require new_part >= part and new_whole - whole <= new_part - part
+  claim if requirement.is_met(part, whole) { requirement.is_met(new_part, new_whole) }
+}
+
 // A tie is at least half, and is never more than half.
 pub proof fn a_tie_tells_the_halves_apart(half: Count, whole: Count) {
   require whole == 2 * half
