@@ -15,6 +15,43 @@ pub data Counts {
   abstain: Count = 0,
 }
 
+pub table Field | label: Str {
+  seats         | "Seats"
+  vacancies     | "Vacancies"
+  present       | "Present"
+  recused       | "Recused, in the room"
+  recused_away  | "Recused and absent"
+  yes           | "Yes"
+  no            | "No"
+  abstain       | "Abstained"
+}
+
+pub fn Counts.get(self, field: Field) -> Count {
+  match field {
+    :seats => @seats
+    :vacancies => @vacancies
+    :present => @present
+    :recused => @recused
+    :recused_away => @recused_away
+    :yes => @yes
+    :no => @no
+    :abstain => @abstain
+  }
+}
+
+pub fn Counts.changed(self, field: Field, count: Count) -> Counts {
+  match field {
+    :seats => Counts { ..self, seats: count }
+    :vacancies => Counts { ..self, vacancies: count }
+    :present => Counts { ..self, present: count }
+    :recused => Counts { ..self, recused: count }
+    :recused_away => Counts { ..self, recused_away: count }
+    :yes => Counts { ..self, yes: count }
+    :no => Counts { ..self, no: count }
+    :abstain => Counts { ..self, abstain: count }
+  }
+}
+
 pub type Mismatch =
   | no_seats
   | too_many_vacancies(vacancies: Int, seats: Int)

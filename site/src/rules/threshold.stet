@@ -4,7 +4,7 @@
 pub const max_seats = 60
 
 // A number of seats, people or votes.
-pub type Count = Int where 0 <= it <= max_seats
+pub type Count = Int where 0 <= it <= max_seats, "Enter a whole number from 0 to 60."
 
 // The top or bottom of a fraction. A thousand allows a percentage with one decimal place.
 pub type Term = Int where 1 <= it <= 1000

@@ -1,0 +1,33 @@
+.page { max-width: 88rem; margin: 0 auto; padding: 0 1.25rem 2rem; }
+main { display: grid; grid-template-columns: minmax(0, 1fr); gap: 1.25rem; }
+
+.masthead {
+  display: flex;
+  flex-wrap: wrap;
+  gap: 0.5rem 1.5rem;
+  align-items: center;
+  justify-content: space-between;
+  padding: 0.9rem 0;
+}
+
+h1 { display: flex; gap: 0.6rem; align-items: center; margin: 0; font-size: 1.4rem; }
+h1 :global(svg) { color: var(--primary-text); }
+
+.workspace {
+  display: grid;
+  grid-template: "room stage bylaws" / 18.5rem minmax(0, 1fr) 18.5rem;
+  gap: 1.25rem;
+  align-items: start;
+}
+
+.stage { grid-area: stage; display: grid; gap: 0.5rem; }
+.room { grid-area: room; }
+
+@media (max-width: 72rem) {
+  .workspace { grid-template: "room stage" auto "bylaws stage" 1fr / 18.5rem minmax(0, 1fr); }
+}
+
+@media (max-width: 47rem) {
+  .page { padding-inline: 0.75rem; }
+  .workspace { grid-template: "stage" "room" "bylaws" / minmax(0, 1fr); }
+}

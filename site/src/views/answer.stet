@@ -1,0 +1,40 @@
+import icons { Icon }
+import ../rules/counts { Mismatch }
+import ../rules/door { one_departure_voids }
+import ../rules/forecast { forecast }
+import ../state
+import ../words/verdict
+
+pub view Answer() {
+  <div role="status">
+    if state.mismatch is some(mismatch) { <NoVerdict mismatch={mismatch}/> } else { <Verdict/> }
+  </div>
+}
+
+view Verdict() {
+  live reading = verdict.reading(forecast(state.bylaws, state.tally))
+
+  <div class="answer tone-{@reading.tone}">
+    <header>
+      <h2>{@reading.headline}</h2>
+      <span class="tag">{@reading.standing}</span>
+    </header>
+    <ul>
+      <li><Icon name={icons.scale}/>{verdict.position(state.bylaws, state.tally)}</li>
+      <li><Icon name={icons.hourglass}/>{verdict.remaining_votes(state.bylaws, state.tally)}</li>
+      <li class.urgent={one_departure_voids(state.bylaws, state.tally)}>
+        <Icon name={icons.door_open}/>{verdict.departure_risk(state.bylaws, state.tally)}
+      </li>
+    </ul>
+  </div>
+}
+
+view NoVerdict(mismatch: Mismatch) {
+  <div class="answer tone-mismatch">
+    <header><h2>"These numbers don’t add up."</h2></header>
+    <p>{verdict.explain_mismatch(mismatch)}</p>
+    <button on.click={state.discard_unfinished_counts()}>
+      "Go back to the last ones that did"
+    </button>
+  </div>
+}

@@ -1,0 +1,114 @@
+// The page's answer, in sentences.
+import ../rules/bylaws { Bylaws }
+import ../rules/counts { Mismatch }
+import ../rules/door { departures, has_quorum_if_all_come, one_departure_voids }
+import ../rules/forecast { Forecast, abstentions_to_void, forecast, no_to_block, yes_to_carry }
+import ../rules/tally { Tally }
+
+// Every forecast reads in one of these ways. `summary` is for a badge, and `tone` picks its color.
+pub table Reading | standing: Str   | headline: Str             | summary: Str      | tone: Literal {
+  carries         | "Settled"       | "The motion carries."     | "Carries"         | "carries"
+  defeated        | "Settled"       | "The motion fails."       | "Fails"           | "defeated"
+  void            | "No valid vote" | "There is no quorum."     | "No quorum"       | "void"
+  open            | "Not settled"   | "It could go either way." | "Still open"      | "open"
+  fragile         | "Not settled"   | "It hangs on the quorum." | "Carries or void" | "open"
+  lost            | "Not settled"   | "It can no longer carry." | "Fails or void"   | "open"
+}
+
+pub fn reading(prospects: Forecast) -> Reading {
+  match prospects.settled() {
+    some(:carries) => :carries
+    some(:defeated) => :defeated
+    some(:void) => :void
+    none if not prospects.can_fail => :fragile
+    none if not prospects.can_carry => :lost
+    none => :open
+  }
+}
+
+pub fn members(count: Int) -> Text { count.with_noun("member", "members") }
+
+// Where the vote stands now.
+pub fn position(bylaws: Bylaws, tally: Tally) -> Text {
+  quorum = bylaws.quorum.measure(tally)
+  if not quorum.is_met() {
+    return "A quorum takes {members(quorum.needed)}, and the count is {quorum.count}."
+  }
+
+  can_shrink = bylaws.majority.base == :cast and tally.waiting > 0
+  proviso = if can_shrink { " if the rest all vote" } else { "" }
+  needed = bylaws.majority.measure(tally).needed
+  "It has {tally.yes.with_noun("yes vote", "yes votes")}, and needs {needed}{proviso}."
+}
+
+// What the remaining votes could do.
+pub fn remaining_votes(bylaws: Bylaws, tally: Tally) -> Text {
+  if not bylaws.has_quorum(tally) { return "No motion can carry, however anyone votes." }
+  if tally.waiting == 0 { return "Nobody in the room is left to vote." }
+  if forecast(bylaws, tally).settled() is not none {
+    return "The {members(tally.waiting)} yet to vote can’t change that."
+  }
+
+  var sentences = List<Text>()
+  if yes_to_carry(bylaws, tally) is some(yes) {
+    sentences.push("{yes.with_noun("more yes vote", "more yes votes")} would make it certain.")
+  }
+
+  match no_to_block(bylaws, tally) {
+    some(0) => sentences.push("It fails if the quorum holds.")
+    some(no) => sentences.push("{no.with_noun("more no vote", "more no votes")} would stop it.")
+    none => sentences.push("Voting no can’t stop it.")
+  }
+
+  if abstentions_to_void(bylaws, tally) is some(abstain) {
+    sentences.push(
+      "{abstain.with_noun("more abstention", "more abstentions")} would break the quorum."
+    )
+  }
+
+  sentences.join(" ")
+}
+
+// Whether one departure would void the vote, or if there's no quorum, what would make one.
+pub fn departure_risk(bylaws: Bylaws, tally: Tally) -> Text {
+  quorum = bylaws.quorum.measure(tally)
+  if not quorum.is_met() {
+    if not has_quorum_if_all_come(bylaws, tally) {
+      return "Even if everyone absent came in, it would fall short."
+    }
+
+    return "Call in {members(quorum.needed - quorum.count)} who would count toward it."
+  }
+
+  if one_departure_voids(bylaws, tally) {
+    return "One departure would void it. Everyone who counts toward the quorum has to stay."
+  }
+
+  afterward = departures(bylaws, tally).map(departure => departure.forecast)
+  if afterward.any(it => it.can_be_void) {
+    return "One departure wouldn’t void it alone, but could if others then abstain."
+  }
+
+  called = forecast(bylaws, tally).settled()
+  if called is not none and afterward.any(it => it.settled() != called) {
+    return "One departure wouldn’t void it, but could change the result."
+  }
+
+  "One departure wouldn’t void it. The quorum has {quorum.count - quorum.needed} to spare."
+}
+
+pub fn explain_mismatch(mismatch: Mismatch) -> Text {
+  match mismatch {
+    :no_seats => "A board needs at least one seat."
+    :too_many_vacancies(vacancies, seats) =>
+      "There are more vacancies ({vacancies}) than seats ({seats})."
+    :too_many_present(present, in_office) =>
+      "More members are present ({present}) than are in office ({in_office})."
+    :too_many_recused(recused, present) =>
+      "More are recused in the room ({recused}) than are present ({present})."
+    :too_many_recused_away(recused, away) =>
+      "More are recused and absent ({recused}) than are out of the room ({away})."
+    :too_many_votes(votes, voters) =>
+      "There are more votes and abstentions ({votes}) than members present who may vote ({voters})."
+  }
+}
