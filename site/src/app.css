@@ -22,6 +22,7 @@ h1 :global(svg) { color: var(--primary-text); }
 
 .stage { grid-area: stage; display: grid; gap: 0.5rem; }
 .room { grid-area: room; }
+.bylaws { grid-area: bylaws; }
 
 @media (max-width: 72rem) {
   .workspace { grid-template: "room stage" auto "bylaws stage" 1fr / 18.5rem minmax(0, 1fr); }

@@ -1,6 +1,7 @@
 import icons { Icon }
 import site
 import ./views/answer { Answer }
+import ./views/bylaws_form { BylawsForm }
 import ./views/counts_form { CountsForm }
 
 const config = site.Config { base: "./" }
@@ -16,6 +17,10 @@ view Page() {
         <section class="panel room">
           <h2>"The meeting"</h2>
           <CountsForm/>
+        </section>
+        <section class="panel bylaws">
+          <h2>"Your bylaws"</h2>
+          <BylawsForm/>
         </section>
       </div>
     </main>

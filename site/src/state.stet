@@ -1,5 +1,6 @@
 // The meeting on the page, and every way of changing it.
 import ./examples
+import ./rules/bylaws { MajorityRule, QuorumRule }
 import ./rules/counts { Counts }
 
 pub var meeting = examples.close_vote
@@ -22,3 +23,6 @@ pub fn set_counts(typed: Counts) {
 }
 
 pub fn discard_unfinished_counts() { @unfinished = none }
+
+pub fn set_quorum(rule: QuorumRule) { @meeting.bylaws.quorum = rule }
+pub fn set_majority(rule: MajorityRule) { @meeting.bylaws.majority = rule }

@@ -1,5 +1,5 @@
 .stepper { display: flex; gap: 0.5rem; align-items: center; justify-content: space-between; }
-.name { display: flex; gap: 0.5rem; align-items: center; line-height: 1.2; }
+.name { line-height: 1.2; }
 
 .control {
   display: flex;

@@ -1,14 +1,14 @@
 import icons { Icon }
 import ../rules/threshold { Count, max_seats }
 
-// A number to type, or to step up and down. `children` is drawn before the label.
-pub view Stepper(label: Str, count: Count, least: Count = 0, children: view(), on.set: Count) {
+// A number to type, or to step up and down. A `caption` is shown in place of a long label.
+pub view Stepper(label: Str, caption: Str? = none, count: Count, least: Count = 0, on.set: Count) {
   fn set(number: Int) {
     if Count.of(number) is some(valid) and valid >= least { on.set(valid) }
   }
 
   <div class="stepper">
-    <span class="name">children() {label}</span>
+    <span class="name">{caption else label}</span>
     <div class="control">
       <button
         class="plain"
