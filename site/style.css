@@ -5,6 +5,8 @@
 :root {
   --font-heading: "Iowan Old Style", Charter, "Palatino Linotype", Georgia, "Liberation Serif", serif;
   --paper: light-dark(#f6f2e9, #161715);
+  --baize: #173f35;
+  --chalk: #f7f3e8;
   --yes: light-dark(#17703f, #62cf90);
   --no: light-dark(#b3322a, #f58d82);
   --open: light-dark(#25508f, #93b9f5);
@@ -13,13 +15,17 @@
   --recused: light-dark(#7345a8, #c4a3f0);
 }
 
-body { background: var(--paper); font-variant-numeric: lining-nums tabular-nums; }
+html { background: var(--paper); font-variant-numeric: lining-nums tabular-nums; }
+h2 { font-family: var(--font-heading); }
 
 .tone-carries { --tone: var(--yes); }
 .tone-defeated { --tone: var(--no); }
 .tone-void { --tone: var(--void); }
 .tone-open { --tone: var(--open); }
 .tone-mismatch { --tone: var(--abstain); }
+
+.ring-quorum { color: #9fd6f5; }
+.ring-majority { color: #f7cd62; }
 
 .tag {
   padding: 0.15rem 0.6rem;

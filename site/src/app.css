@@ -21,6 +21,7 @@ h1 :global(svg) { color: var(--primary-text); }
 }
 
 .stage { grid-area: stage; display: grid; gap: 0.5rem; }
+.stale { opacity: 0.25; filter: grayscale(1) blur(2px); }
 .room { grid-area: room; }
 .bylaws { grid-area: bylaws; }
 

@@ -20,3 +20,9 @@ pub fn shown_counts(tab: BrowserTab) -> Text {
 pub fn headline(tab: BrowserTab) -> Text { tab.texts(css(".answer h2, .answer .tag")).join(" ") }
 
 pub fn reasons(tab: BrowserTab) -> List<Text> { tab.texts(css(".answer li")) }
+
+// Picks from the menu of the chair with this label, such as "Greta: Yet to vote".
+pub fn mark(tab: BrowserTab, chair: Str, status: Str) {
+  tab.click(chair)
+  tab.click(css("[role=menuitemradio] span", text: status))
+}

@@ -2,6 +2,7 @@
 import ./examples
 import ./rules/bylaws { MajorityRule, QuorumRule }
 import ./rules/counts { Counts }
+import ./rules/tally { Status }
 
 pub var meeting = examples.close_vote
 
@@ -26,3 +27,5 @@ pub fn discard_unfinished_counts() { @unfinished = none }
 
 pub fn set_quorum(rule: QuorumRule) { @meeting.bylaws.quorum = rule }
 pub fn set_majority(rule: MajorityRule) { @meeting.bylaws.majority = rule }
+
+pub fn set_status(index: Int, status: Status) { @meeting.board.seats[index].status = status }

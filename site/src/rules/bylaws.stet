@@ -38,7 +38,11 @@ pub data MajorityRule {
 pub data Bylaws { quorum: QuorumRule = QuorumRule {}, majority: MajorityRule = MajorityRule {} }
 
 // A seat's place in a fraction. One that's `counted` is in the numerator and the denominator.
-pub type Role = counted | denominator_only | left_out
+pub table Role     | label: Str {
+  counted          | "Counts toward it"
+  denominator_only | "Only in the denominator"
+  left_out         | "Left out"
+}
 
 // The sums and the diagram both go by the two `role` functions, so that they agree.
 pub fn QuorumRule.role(self, status: Status) -> Role {

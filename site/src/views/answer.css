@@ -13,7 +13,7 @@
 
 header { display: flex; flex-wrap: wrap; gap: 0.25rem 1rem; align-items: center; justify-content: space-between; }
 h2 { margin: 0; color: var(--tone); font-size: clamp(1.6rem, 2.6vw, 2.15rem); line-height: 1.15; }
-ul { display: grid; gap: 0.3rem; margin: 0; padding: 0; list-style: none; }
+ul { display: grid; gap: 0.3rem; margin: 0; padding: 0; font-size: 0.97rem; list-style: none; }
 li { display: flex; gap: 0.6rem; }
 li :global(svg) { flex: none; margin-top: 0.2em; color: var(--tone); }
 .urgent { --tone: var(--void); color: var(--tone); font-weight: 600; }

@@ -30,3 +30,25 @@ fn parse_terms(text: Str) -> (Term, Term)? {
   (top, some(bottom)) = text.cut('/') else return none
   (try Term.of(try top.trim().to_int()), try Term.of(try bottom.trim().to_int()))
 }
+
+// Writes 20/3 as "6⅔", and 27/5 as "5 2/5".
+pub fn mixed_number(numerator: Int, denominator: Term) -> Text {
+  (whole, rest) = (numerator / denominator, numerator % denominator)
+  if rest == 0 { return "{whole}" }
+
+  divisor = common_divisor(rest, denominator)
+  part = match (rest / divisor, denominator / divisor) {
+    (1, 2) => "½"
+    (1, 3) => "⅓"
+    (2, 3) => "⅔"
+    (1, 4) => "¼"
+    (3, 4) => "¾"
+    (top, bottom) => " {top}/{bottom}"
+  }
+
+  if whole == 0 { part.trim() } else { "{whole}{part}" }
+}
+
+fn common_divisor(a: Int, b: Int) -> Int {
+  if b == 0 { a } else { common_divisor(b, a % b) }
+}

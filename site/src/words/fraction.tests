@@ -13,3 +13,6 @@ test "anything that isn't an exact share is refused, and never rounded" {
 test "a share reads back as it was written" (share: Threshold) {
   expect parse(share.comparison, write(share)) == share
 }
+
+expect mixed_number(60 * 9, 100) == "5 2/5"
+expect mixed_number(2, 4) == "½" and mixed_number(12, 3) == "4" and mixed_number(0, 2) == "0"

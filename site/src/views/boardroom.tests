@@ -1,0 +1,58 @@
+import test_tabs { BrowserTab, css, open_tab }
+import ../secretary { headline, mark, shown_counts }
+
+with test_tabs
+
+// A ring, clockwise from the top: # is counted, o is only in the denominator and . is left out.
+fn ring(tab: BrowserTab, name: Str) -> Text {
+  var marks = ""
+  for number in 1..=tab.count(css("g.ring-{name} path")) {
+    marks += match tab.attribute(css("g.ring-{name} path:nth-child({number})"), "class") {
+      some(class) if class.contains("counted") => "#"
+      some(class) if class.contains("denominator_only") => "o"
+      some(class) if class.contains("left_out") => "."
+      else => "?"
+    }
+  }
+
+  marks
+}
+
+// The first board has 4 yes, 2 no, 3 waiting, 1 recused, 2 absent and 1 vacant, in that order.
+test "the rings show who is in each denominator, and follow the bylaws" {
+  tab = open_tab("/")
+  expect ring(tab, "quorum") == "##########oo." and ring(tab, "majority") == "####ooooo...."
+  expect tab.texts(css(".figures")) == ["10 of 12 needs 7", "4 of 9 needs 5"]
+  expect tab.attribute(css("g.ring-majority"), "aria-label")
+    == "In the majority’s denominator: Amara, Bao, Carmen, Dmitri, Esi, Farid, Greta, Hiro, Imani"
+
+  tab.type("Quorum: share of", "of the seats, filled or vacant")
+  tab.type("Quorum: recused members", "The recused are left out altogether")
+  tab.type("Majority: share of", "of the members in office")
+  expect ring(tab, "quorum") == "#########.ooo" and ring(tab, "majority") == "####ooooo.oo."
+  expect tab.texts(css(".figures")) == ["9 of 12 needs 7", "4 of 11 needs 6"]
+}
+
+test "the gauges draw their figures, and show the working" {
+  tab = open_tab("/")
+  expect tab.count(css(".ring-quorum i")) == 12 and tab.count(css(".ring-quorum .filled")) == 10
+  expect tab.count(css(".ring-majority i")) == 9 and tab.count(css(".ring-majority .filled")) == 4
+  expect tab.count(css(".ring-quorum .goal:nth-child(7), .ring-majority .goal:nth-child(5)")) == 2
+  expect tab.texts(css(".working")) == [
+    "Out of the members in office. 1/2 of 12 is 6, and more than that takes 7.",
+    "Out of the votes cast or still to come. 1/2 of 9 is 4½, and more than that takes 5.",
+  ]
+}
+
+test "a vote is recorded at its own chair, and the counts follow" {
+  tab = open_tab("/")
+  mark(tab, "Hiro: Yet to vote", "Abstained")
+  expect ring(tab, "majority") == "####ooo.o...."
+  expect shown_counts(tab) == "13 1 10 1 0 4 2 1"
+
+  tab.click("Imani: Yet to vote")
+  tab.press("y")
+  expect tab.is_visible("Imani: Yes") and tab.is_visible("Greta: Yet to vote")
+  expect tab.texts(css(".score > *")) == ["5–2", "1 yet to vote"]
+  expect headline(tab) == "The motion carries. Settled"
+}

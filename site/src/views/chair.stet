@@ -1,0 +1,63 @@
+import icons { Drawing, Icon }
+import widgets/menus
+import ../rules/board { Seat }
+import ../rules/tally { Status }
+import ../state
+import ./geometry
+
+// With more seats than this, the names would overlap, so they're left to the tooltips.
+const max_named_seats = 17
+
+table icon(status: Status) -> Drawing {
+  :yes                      => icons.check
+  :no                       => icons.x
+  :abstain                  => icons.minus
+  :waiting                  => icons.hourglass
+  :recused or :recused_away => icons.hand
+  :absent                   => icons.door_open
+  :vacant                   => icons.armchair
+}
+
+table shortcut(status: Status) -> Str? {
+  :yes     => "Y"
+  :no      => "N"
+  :abstain => "A"
+  :recused => "R"
+  else     => none
+}
+
+pub fn seat_name(seat: Seat, index: Int) -> Text {
+  if seat.name.is_blank() or seat.status == :vacant { "Seat {index + 1}" } else { seat.name }
+}
+
+// A seat at the table, which opens a menu of what its member can do.
+pub view Chair(seat: Seat, index: Int, seats: Int) {
+  live direction = geometry.direction(index, seats)
+  live title = "{seat_name(seat, index)}: {seat.status.label}"
+  live card = if seat.status == :vacant { "Vacant" } else { seat.name }
+
+  <div
+    class="place"
+    class.away={not seat.status.is_present and seat.status != :vacant}
+    style.--x={@direction.0}
+    style.--y={@direction.1}
+  >
+    <menus.Menu class="plain chair status-{seat.status.name}" aria-label={@title} data-tip={@title}>
+      view label() { <Icon name={icon(seat.status)}/> }
+      for status in Status.all {
+        <menus.RadioItem
+          checked={status == seat.status}
+          aria-keyshortcuts={shortcut(status)}
+          on.click={state.set_status(index, status)}
+        >
+          <span class="chair sample status-{status.name}"><Icon name={icon(status)}/></span>
+          <span>{status.label}</span>
+          if shortcut(status) is some(key) { <kbd aria-hidden="true">{key}</kbd> }
+        </menus.RadioItem>
+      }
+    </menus.Menu>
+    if seats <= max_named_seats and not @card.is_blank() {
+      <span class="name-card" aria-hidden="true">{@card}</span>
+    }
+  </div>
+}
