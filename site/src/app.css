@@ -24,9 +24,14 @@ h1 :global(svg) { color: var(--primary-text); }
 .stale { opacity: 0.25; filter: grayscale(1) blur(2px); }
 .room { grid-area: room; }
 .bylaws { grid-area: bylaws; }
+.what-if { display: grid; grid-template-columns: repeat(2, minmax(0, 1fr)); gap: 1.25rem; }
 
 @media (max-width: 72rem) {
   .workspace { grid-template: "room stage" auto "bylaws stage" 1fr / 18.5rem minmax(0, 1fr); }
+}
+
+@media (max-width: 60rem) {
+  .what-if { grid-template-columns: minmax(0, 1fr); }
 }
 
 @media (max-width: 47rem) {

@@ -6,6 +6,7 @@ import ./state
 import ./views/boardroom { Boardroom }
 import ./views/bylaws_form { BylawsForm }
 import ./views/counts_form { CountsForm }
+import ./views/endings_map { EndingsMap }
 
 const config = site.Config { base: "./" }
 
@@ -31,6 +32,9 @@ view Page() {
           <h2>"Your bylaws"</h2>
           <BylawsForm/>
         </section>
+      </div>
+      <div class="what-if" class.stale={@is_stale} inert={@is_stale}>
+        <EndingsMap/>
       </div>
     </main>
     <tooltips.Tooltips/>
