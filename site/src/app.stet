@@ -7,6 +7,7 @@ import ./views/boardroom { Boardroom }
 import ./views/bylaws_form { BylawsForm }
 import ./views/counts_form { CountsForm }
 import ./views/endings_map { EndingsMap }
+import ./views/what_if { Departures, OtherWordings }
 
 const config = site.Config { base: "./" }
 
@@ -35,6 +36,8 @@ view Page() {
       </div>
       <div class="what-if" class.stale={@is_stale} inert={@is_stale}>
         <EndingsMap/>
+        <Departures/>
+        <OtherWordings/>
       </div>
     </main>
     <tooltips.Tooltips/>

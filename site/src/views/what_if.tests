@@ -1,0 +1,58 @@
+import test_tabs { BrowserTab, css, open_tab }
+import ../rules/counts { Counts }
+import ../secretary { enter_counts, headline, mark }
+
+with test_tabs
+
+fn rows(tab: BrowserTab, panel: Str) -> List<Text> {
+  tab.texts(css(".{panel} tbody td")).chunks(4).map(cells => cells.join(" | "))
+}
+
+test "each kind of departure has a row, and the page agrees when it happens" {
+  tab = open_tab("/")
+  tab.click("Yes: one more")
+  expect rows(tab, "departures") == [
+    "A yes voter | 9 of 12, needs 7 | 4 of 8, needs 5 | Still open",
+    "A no voter | 9 of 12, needs 7 | 5 of 8, needs 5 | Carries",
+    "Someone yet to vote | 9 of 12, needs 7 | 5 of 8, needs 5 | Carries",
+    "A recused member | 9 of 12, needs 7 | 5 of 9, needs 5 | Carries",
+  ]
+
+  mark(tab, "Amara: Yes", "Absent")
+  expect headline(tab) == "It could go either way. Not settled"
+}
+
+test "a bare quorum shows whose departure would void the vote" {
+  tab = open_tab("/")
+  tab.type("Quorum: recused members", "The recused count as absent")
+  enter_counts(tab, Counts { seats: 7, present: 5, recused: 1, yes: 3, abstain: 1 })
+  expect rows(tab, "departures") == [
+    "A yes voter | 3 of 7, needs 4 | 2 of 2, needs 2 | No quorum",
+    "An abstainer | 3 of 7, needs 4 | 3 of 3, needs 2 | No quorum",
+    "A recused member | 4 of 7, needs 4 | 3 of 3, needs 2 | Carries",
+  ]
+
+  enter_counts(tab, Counts { seats: 7 })
+  expect tab.is_visible("Nobody is in the room.")
+}
+
+test "a settled result says whether late arrivals could reopen it" {
+  tab = open_tab("/")
+  expect tab.count(css(".arrivals")) == 0
+  tab.click("Yes: one more")
+  expect tab.texts(css(".arrivals"))
+    == ["If 1 absent member came in, the result would be open again."]
+  tab.click("Yes: one more")
+  expect tab.texts(css(".arrivals")) == ["Late arrivals couldn’t change the result."]
+}
+
+test "the same votes are decided under each wording" {
+  tab = open_tab("/")
+  tab.click("Abstained: one more")
+  expect rows(tab, "wordings") == [
+    "The votes cast (yours) | 10 of 12, needs 7 | 4 of 8, needs 5 | Still open",
+    "The members present | 10 of 12, needs 7 | 4 of 9, needs 5 | Still open",
+    "The members in office | 10 of 12, needs 7 | 4 of 11, needs 6 | Still open",
+    "The seats, filled or vacant | 10 of 12, needs 7 | 4 of 12, needs 7 | Fails",
+  ]
+}

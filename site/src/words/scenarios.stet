@@ -1,0 +1,54 @@
+// The same vote with one thing changed, as rows for a table.
+import fields
+import ../rules/bylaws { Bylaws, MajorityBase, MajorityRule, Measure }
+import ../rules/door { arrivals_to_reopen, departures }
+import ../rules/forecast { forecast }
+import ../rules/tally { Status, Tally }
+import ./verdict { Reading, reading }
+
+pub data Scenario { change: Text, quorum: Text, majority: Text, reading: Reading }
+pub Scenario is fields.Fields
+
+fn scenario(change: Str, bylaws: Bylaws, tally: Tally) -> Scenario {
+  Scenario {
+    change,
+    quorum: figures(bylaws.quorum.measure(tally)),
+    majority: figures(bylaws.majority.measure(tally)),
+    reading: reading(forecast(bylaws, tally)),
+  }
+}
+
+fn figures(measure: Measure) -> Text {
+  "{measure.count} of {measure.denominator}, needs {measure.needed}"
+}
+
+table leaver(who: Status) -> Str {
+  :yes     => "A yes voter"
+  :no      => "A no voter"
+  :abstain => "An abstainer"
+  :waiting => "Someone yet to vote"
+  else     => "A recused member"
+}
+
+pub fn if_one_leaves(bylaws: Bylaws, tally: Tally) -> List<Scenario> {
+  departures(bylaws, tally)
+    .map(departure => scenario(leaver(departure.who), bylaws, departure.tally))
+}
+
+pub fn under_each_base(bylaws: Bylaws, tally: Tally) -> List<Scenario> {
+  MajorityBase.all.map(base => {
+    yours = if base == bylaws.majority.base { " (yours)" } else { "" }
+    amended = Bylaws { ..bylaws, majority: MajorityRule { ..bylaws.majority, base } }
+    scenario("The {base.label}{yours}", amended, tally)
+  })
+}
+
+// "Settled" speaks only of those in the room, so this says what the absent could still do.
+pub fn late_arrivals(bylaws: Bylaws, tally: Tally) -> Text? {
+  called = try forecast(bylaws, tally).settled()
+  if called == :void or tally.absent == 0 { return none }
+
+  arrivals =
+    arrivals_to_reopen(bylaws, tally) else return "Late arrivals couldn’t change the result."
+  "If {arrivals.with_noun("absent member", "absent members")} came in, the result would be open again."
+}
