@@ -1,5 +1,6 @@
 import icons { Icon }
 import site
+import widgets/shortcuts { Command }
 import widgets/tooltips
 import ./views/answer { Answer }
 import ./state
@@ -7,17 +8,33 @@ import ./views/boardroom { Boardroom }
 import ./views/bylaws_form { BylawsForm }
 import ./views/counts_form { CountsForm }
 import ./views/endings_map { EndingsMap }
+import ./views/toolbar { Toolbar }
 import ./views/what_if { Departures, OtherWordings }
 
 const config = site.Config { base: "./" }
+
+type Step = back | forward
+
+const commands: List<Command<Step>> = [
+  Command { id: Step.back, label: "Undo", keys: "mod+z" },
+  Command { id: Step.forward, label: "Redo", keys: "mod+shift+z" },
+]
+
+var listener = shortcuts.Listener()
+
+fn press(key: KeyEvent) {
+  step = @listener.press(key, commands) else return
+  if step == :back { state.undo() } else { state.redo() }
+}
 
 view Page() {
   // While the typed numbers don't add up, the table still has the last ones that did.
   live is_stale = state.mismatch is not none
 
-  <div class="page">
+  <div class="page" on.keydown={press(event)}>
     <header class="masthead">
       <h1><Icon name={icons.gavel}/>"Does the Motion Carry?"</h1>
+      <Toolbar/>
     </header>
     <main>
       <div class="workspace">

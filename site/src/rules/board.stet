@@ -1,10 +1,11 @@
 // The seats round the table, and who is in them.
+import json { Json }
 import ./tally { Status, Tally }
 import ./threshold { max_seats }
 
-pub data Seat { name: Text = "", status: Status }
+pub data Seat is Json { name: Text = "", status: Status }
 
-pub data Board { seats: List<Seat> } where 1 <= seats.size <= max_seats
+pub data Board is Json { seats: List<Seat> } where 1 <= seats.size <= max_seats
 
 fn Board.number(self, status: Status) -> Int { @seats.count(seat => seat.status == status) }
 

@@ -1,4 +1,5 @@
 // What a board's bylaws count toward a quorum and a majority, and how they decide a finished vote.
+import json { Json }
 import ./tally { Status, Tally }
 import ./threshold { Count, Requirement }
 
@@ -21,21 +22,24 @@ pub table MajorityBase | label: Str {
   seats                | "seats, filled or vacant"
 }
 
-pub data QuorumRule {
+pub data QuorumRule is Json {
   requirement: Requirement = Requirement {},
   base: QuorumBase = :in_office,
   recused: RecusalRule = :counted,
   counts_abstainers: Bool = true,
 }
 
-pub data MajorityRule {
+pub data MajorityRule is Json {
   requirement: Requirement = Requirement {},
   base: MajorityBase = :present,
   // Whether recused members stay in the denominator. They are never among the votes cast.
   keeps_recused: Bool = false,
 }
 
-pub data Bylaws { quorum: QuorumRule = QuorumRule {}, majority: MajorityRule = MajorityRule {} }
+pub data Bylaws is Json {
+  quorum: QuorumRule = QuorumRule {},
+  majority: MajorityRule = MajorityRule {},
+}
 
 // A seat's place in a fraction. One that's `counted` is in the numerator and the denominator.
 pub table Role     | label: Str {

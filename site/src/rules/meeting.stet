@@ -1,5 +1,6 @@
+import json { Json }
 import ./board { Board }
 import ./bylaws { Bylaws }
 
 // Everything that the secretary has entered.
-pub data Meeting { motion: Text = "", board: Board, bylaws: Bylaws = Bylaws {} }
+pub data Meeting is Json { motion: Text = "", board: Board, bylaws: Bylaws = Bylaws {} }

@@ -1,4 +1,5 @@
 // Shares of a group, such as "more than half", kept as exact fractions.
+import json { Json }
 
 // The table has to stay readable, and this is as many chairs as fit round it.
 pub const max_seats = 60
@@ -15,7 +16,7 @@ pub table Comparison | label: Str {
 }
 
 // A share that no group could reach, such as "more than all", can't be written.
-pub data Threshold { comparison: Comparison, numerator: Term, denominator: Term }
+pub data Threshold is Json { comparison: Comparison, numerator: Term, denominator: Term }
   where numerator < denominator or (numerator == denominator and comparison == :at_least)
 
 pub const more_than_half = Threshold { comparison: :more_than, numerator: 1, denominator: 2 }
@@ -44,7 +45,7 @@ pub type Minimum = Int where 1 <= it <= max_seats
 
 // What a bylaw asks for, such as "at least a third, and never fewer than three". With no share,
 // it asks for a fixed number.
-pub data Requirement { share: Threshold? = more_than_half, minimum: Minimum = 1 }
+pub data Requirement is Json { share: Threshold? = more_than_half, minimum: Minimum = 1 }
 
 pub spec fn Requirement.is_met(self, part: Int, whole: Int) -> Bool {
   share = @share else return part >= @minimum

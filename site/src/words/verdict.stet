@@ -35,9 +35,9 @@ pub fn position(bylaws: Bylaws, tally: Tally) -> Text {
     return "A quorum takes {members(quorum.needed)}, and the count is {quorum.count}."
   }
 
-  can_shrink = bylaws.majority.base == :cast and tally.waiting > 0
-  proviso = if can_shrink { " if the rest all vote" } else { "" }
   needed = bylaws.majority.measure(tally).needed
+  can_shrink = bylaws.majority.measure(tally.ending(0, 0)).needed < needed
+  proviso = if can_shrink { " if the rest all vote" } else { "" }
   "It has {tally.yes.with_noun("yes vote", "yes votes")}, and needs {needed}{proviso}."
 }
 
