@@ -10,8 +10,22 @@ main { display: grid; grid-template-columns: minmax(0, 1fr); gap: 1.25rem; }
   padding: 0.9rem 0;
 }
 
-h1 { display: flex; gap: 0.6rem; align-items: center; margin: 0; font-size: 1.4rem; }
+h1 { display: flex; gap: 0.6rem; align-items: center; min-width: 18.25rem; margin: 0; font-size: 1.4rem; }
 h1 :global(svg) { color: var(--primary-text); }
+
+.motion { display: flex; flex: 1 1 20rem; gap: 0.6rem; align-items: baseline; color: var(--muted-foreground); }
+
+.motion input {
+  flex: 1;
+  min-width: 0;
+  border-width: 0 0 1px;
+  border-radius: 0;
+  background: none;
+  box-shadow: none;
+  color: var(--foreground);
+  font: italic 1.15rem var(--font-heading);
+  text-overflow: ellipsis;
+}
 
 .workspace {
   display: grid;

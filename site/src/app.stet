@@ -1,6 +1,7 @@
 import icons { Icon }
 import site
 import widgets/shortcuts { Command }
+import widgets/toasts
 import widgets/tooltips
 import ./views/answer { Answer }
 import ./state
@@ -34,6 +35,14 @@ view Page() {
   <div class="page" on.keydown={press(event)}>
     <header class="masthead">
       <h1><Icon name={icons.gavel}/>"Does the Motion Carry?"</h1>
+      <label class="motion">
+        "Motion"
+        <input
+          placeholder="What is the board voting on?"
+          value={state.meeting.motion}
+          on.input={state.set_motion(value)}
+        />
+      </label>
       <Toolbar/>
     </header>
     <main>
@@ -57,6 +66,7 @@ view Page() {
         <OtherWordings/>
       </div>
     </main>
+    <toasts.ToastList/>
     <tooltips.Tooltips/>
   </div>
 }

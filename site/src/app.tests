@@ -67,3 +67,46 @@ test "text that isn't a count changes nothing" {
     expect reasons(tab)[0] == "It has 4 yes votes, and needs 5 if the rest all vote."
   }
 }
+
+test "each example shows what its title promises" {
+  tab = open_tab("/")
+  for (title, expected) in [
+    ("Exactly half", "The motion fails. Settled"),
+    ("Someone has a train to catch", "The motion carries. Settled"),
+    ("A full room with no quorum", "There is no quorum. No valid vote"),
+    ("Six to one, and it fails", "The motion fails. Settled"),
+    ("Abstaining to break the quorum", "It could go either way. Not settled"),
+  ] {
+    tab.click("Examples")
+    tab.click(title)
+    expect headline(tab) == expected
+    expect tab.is_visible(css(".urgent")) == title.contains("train")
+  }
+}
+
+test "a new meeting starts empty, and Undo brings back the old one" {
+  tab = open_tab("/")
+  tab.click("New")
+  tab.click("New")
+  expect shown_counts(tab) == "7 0 7 0 0 0 0 0" and tab.value("Motion") == ""
+  tab.click("Undo")
+  expect shown_counts(tab) == "13 1 10 1 0 4 2 0"
+}
+
+test "clearing the votes keeps the attendance that was just typed, even if it didn't add up" {
+  tab = open_tab("/")
+  enter(tab, "Present", "5")
+  tab.click("Clear votes")
+  expect shown_counts(tab) == "13 1 5 1 0 0 0 0"
+  expect headline(tab) == "There is no quorum. No valid vote"
+}
+
+test "a name is kept however the dialog closes, and typing it is one step to undo" {
+  tab = open_tab("/")
+  tab.click("Names")
+  for typed in ["Z", "Zo", "Zoë"] { tab.type("Seat 2", typed) }
+  tab.press("escape")
+  expect tab.is_visible("Zoë: Yes")
+  tab.click("Undo")
+  expect tab.is_visible("Bao: Yes") and tab.is_disabled("Undo")
+}

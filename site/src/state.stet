@@ -7,7 +7,12 @@ import ./rules/counts { Counts }
 import ./rules/meeting { Meeting }
 import ./rules/tally { Status }
 
+type TextField = motion | name(index: Int)
+
 var history = History<Meeting>.new()
+
+// Where the latest change was typed, if it was.
+var last_typed_in: TextField? = none
 
 // Typed counts that don't add up. The meeting keeps the last ones that did.
 var unfinished: Counts? = none
@@ -26,30 +31,38 @@ pub live can_redo = @history.can_redo()
 // Undoing this tab's steps would now erase the other tab's work.
 fn follow_other_tab() {
   @history.clear()
-  @unfinished = none
+  forget_typing()
 }
 
-// Saves a change as one step that can be undone.
-fn change(make_change: fn(edit Meeting)) {
+fn forget_typing() {
+  @unfinished = none
+  @last_typed_in = none
+}
+
+// Saves a change as a step that can be undone. A run of typing in one field is a single step.
+fn change(make_change: fn(edit Meeting), typed_in: TextField? = none) {
   var next = copy @meeting
   make_change(edit next)
   if next == @meeting { return }
 
-  @history.record(@meeting)
+  if typed_in is none or typed_in != @last_typed_in { @history.record(@meeting) }
+  @last_typed_in = typed_in
   @saved.set(next)
 }
 
 pub fn undo() {
   if @unfinished is not none { return discard_unfinished_counts() }
   var restored = copy @meeting
-  if @history.undo(edit restored) { @saved.set(restored) }
+  if not @history.undo(edit restored) { return }
+  @saved.set(restored)
+  forget_typing()
 }
 
 pub fn redo() {
   var restored = copy @meeting
   if not @history.redo(edit restored) { return }
   @saved.set(restored)
-  @unfinished = none
+  forget_typing()
 }
 
 pub fn set_counts(typed: Counts) {
@@ -68,4 +81,20 @@ pub fn set_majority(rule: MajorityRule) { change(it => it.bylaws.majority = rule
 
 pub fn set_status(index: Int, status: Status) {
   change(it => it.board.seats[index].status = status)
+}
+
+pub fn set_motion(motion: Str) { change(it => it.motion = motion, typed_in: :motion) }
+
+pub fn set_name(index: Int, name: Str) {
+  change(it => it.board.seats[index].name = name, typed_in: :name(index))
+}
+
+pub fn clear_votes() {
+  change(it => it.board.clear_votes())
+  set_counts(Counts { ..@typed_counts, yes: 0, no: 0, abstain: 0 })
+}
+
+pub fn open(other: Meeting) {
+  change(it => it = other)
+  @unfinished = none
 }

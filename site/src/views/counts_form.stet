@@ -1,5 +1,7 @@
+import icons { Icon }
 import ../rules/counts { Field }
 import ../state
+import ./names { NamesButton }
 import ./stepper { Stepper }
 
 pub view CountsForm() {
@@ -18,6 +20,10 @@ pub view CountsForm() {
     note="{state.tally.waiting} yet to vote"
     fields={[Field.yes, Field.no, Field.abstain]}
   />
+  <div class="row">
+    <button on.click={state.clear_votes()}><Icon name={icons.eraser}/>"Clear votes"</button>
+    <NamesButton/>
+  </div>
 }
 
 view Group(title: Str, note: Str, fields: [Field]) {

@@ -1,8 +1,26 @@
 import icons { Icon }
+import widgets/menus
+import widgets/toasts
+import ../examples
+import ../rules/meeting { Meeting }
 import ../state
+
+fn open(other: Meeting) {
+  if other != state.meeting { toasts.show("Undo brings back the meeting that you had.") }
+  state.open(other)
+}
 
 pub view Toolbar() {
   <div class="toolbar">
+    <menus.Menu class="ghost">
+      view label() { <Icon name={icons.book_open}/> "Examples" }
+      for example in examples.all {
+        <menus.MenuItem on.click={open(example.meeting)}>{example.title}</menus.MenuItem>
+      }
+    </menus.Menu>
+    <button class="ghost" on.click={open(examples.blank)}>
+      <Icon name={icons.file_plus}/>"New"
+    </button>
     <button
       class="ghost icon"
       aria-label="Undo"

@@ -1,0 +1,31 @@
+import icons { Icon }
+import widgets/dialog
+import ../state
+
+pub view NamesButton() {
+  var is_open = false
+
+  <button on.click={@is_open = true}><Icon name={icons.users}/>"Names"</button>
+  if @is_open {
+    <dialog.Dialog aria-label="Name the members" on.close={@is_open = false}>
+      <form on.submit={@is_open = false}>
+        <h2>"Name the members"</h2>
+        <p class="hint">"The seats go clockwise from the top. Names are optional."</p>
+        <div class="names">
+          for index, seat in state.meeting.board.seats key index {
+            <label>
+              <span>"Seat {index + 1} " <small>{seat.status.label}</small></span>
+              <input
+                aria-label="Seat {index + 1}"
+                autocomplete="off"
+                value={seat.name}
+                on.input={state.set_name(index, value)}
+              />
+            </label>
+          }
+        </div>
+        <footer><button class="primary">"Done"</button></footer>
+      </form>
+    </dialog.Dialog>
+  }
+}
