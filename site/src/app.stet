@@ -9,6 +9,7 @@ import ./views/boardroom { Boardroom }
 import ./views/bylaws_form { BylawsForm }
 import ./views/counts_form { CountsForm }
 import ./views/endings_map { EndingsMap }
+import ./views/record { Record }
 import ./views/toolbar { Toolbar }
 import ./views/what_if { Departures, OtherWordings }
 
@@ -64,6 +65,7 @@ view Page() {
         <EndingsMap/>
         <Departures/>
         <OtherWordings/>
+        <Record/>
       </div>
     </main>
     <toasts.ToastList/>
