@@ -4,6 +4,7 @@ import widgets/shortcuts { Command }
 import widgets/toasts
 import widgets/tooltips
 import ./views/answer { Answer }
+import ./sharing { IncomingLink }
 import ./state
 import ./views/boardroom { Boardroom }
 import ./views/bylaws_form { BylawsForm }
@@ -68,6 +69,7 @@ view Page() {
         <Record/>
       </div>
     </main>
+    <IncomingLink/>
     <toasts.ToastList/>
     <tooltips.Tooltips/>
   </div>

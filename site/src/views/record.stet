@@ -1,5 +1,6 @@
 import icons { Icon }
 import widgets/toasts
+import ../sharing
 import ../state
 import ../words/minutes
 
@@ -23,6 +24,12 @@ pub view Record() {
       <button on.click={put_on_clipboard(@paragraph)}>
         <Icon name={icons.copy_icon}/>"Copy the text"
       </button>
+      <button on.click={put_on_clipboard(sharing.link())}>
+        <Icon name={icons.link}/>"Copy a link to this vote"
+      </button>
     </div>
+    <p class="hint">
+      "A link holds the motion, the bylaws, and each chair’s name and vote as they are now."
+    </p>
   </section>
 }

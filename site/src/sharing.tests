@@ -1,0 +1,49 @@
+import test_tabs { open_tab }
+import ./secretary { reasons, shown_counts }
+
+with test_tabs
+
+// The address of a meeting with five yes votes, under a two-thirds rule.
+fn shared_address() -> Text {
+  tab = open_tab("/", browser: "sender")
+  tab.type("Motion", "Café #2, 100%")
+  tab.click("Yes: one more")
+  tab.click("Majority: 2/3")
+  tab.click("Copy a link to this vote")
+  copied = tab.copied() else panic("nothing was copied")
+  (_, some(fragment)) = copied.cut('#') else panic("the link has no #")
+  "/#{fragment}"
+}
+
+test "a link opens the same vote elsewhere, and a reload keeps what's added" {
+  tab = open_tab(shared_address())
+  expect tab.value("Motion") == "Café #2, 100%"
+  expect reasons(tab)[0] == "It has 5 yes votes, and needs 7 if the rest all vote."
+  tab.click("No: one more")
+  tab.reload()
+  expect shown_counts(tab) == "13 1 10 1 0 5 3 0" and not tab.is_visible("Keep mine")
+}
+
+test "a link asks before it replaces someone's own meeting" {
+  address = shared_address()
+  open_tab("/").click("New")
+  tab = open_tab(address)
+  tab.click("Keep mine")
+  expect shown_counts(tab) == "7 0 7 0 0 0 0 0"
+  tab.visit(address)
+  tab.click("Open it")
+  expect shown_counts(tab) == "13 1 10 1 0 5 2 0"
+}
+
+test "a link that's cut short is refused" {
+  tab = open_tab(shared_address().first_bytes(200))
+  expect tab.is_visible("That link is damaged, so its meeting wasn’t opened.")
+  expect shown_counts(tab) == "13 1 10 1 0 4 2 0"
+}
+
+test "a link can't bring in a fraction that the form would refuse" {
+  honest = json.encode(examples.close_vote)
+  expect decode(codec.base64_url(honest)) == examples.close_vote
+  expect decode(codec.base64_url(honest.replace(`"denominator":2`, `"denominator":0`))) is none
+  expect decode(codec.base64_url(honest.replace(`"numerator":1`, `"numerator":3`))) is none
+}
