@@ -49,6 +49,8 @@ h2 { font-family: var(--font-heading); }
 }
 
 .panel h2 { margin: 0; font-size: 1.3rem; }
+.panel tr { --row-background: var(--card); }
+.panel td { text-wrap: balance; }
 .hint { margin: 0; color: var(--muted-foreground); font-size: 0.82rem; }
 
 .group { display: grid; gap: 0.55rem; }
@@ -65,6 +67,11 @@ h2 { font-family: var(--font-heading); }
 }
 
 .group h3 small { color: var(--muted-foreground); font: 400 0.82rem var(--font-sans); letter-spacing: 0; text-transform: none; }
+
+/* This keeps a focused control from being scrolled in under the ticker. */
+@media (max-width: 47rem) {
+  html { scroll-padding-bottom: 5rem; }
+}
 
 @media (prefers-reduced-motion: reduce) {
   * { transition: none !important; }

@@ -13,7 +13,7 @@ main { display: grid; grid-template-columns: minmax(0, 1fr); gap: 1.25rem; }
 h1 { display: flex; gap: 0.6rem; align-items: center; min-width: 18.25rem; margin: 0; font-size: 1.4rem; }
 h1 :global(svg) { color: var(--primary-text); }
 
-.motion { display: flex; flex: 1 1 20rem; gap: 0.6rem; align-items: baseline; color: var(--muted-foreground); }
+.motion { display: flex; flex: 1 1 14rem; gap: 0.6rem; align-items: baseline; color: var(--muted-foreground); }
 
 .motion input {
   flex: 1;
@@ -38,14 +38,18 @@ h1 :global(svg) { color: var(--primary-text); }
 .stale { opacity: 0.25; filter: grayscale(1) blur(2px); }
 .room { grid-area: room; }
 .bylaws { grid-area: bylaws; }
-.what-if { display: grid; grid-template-columns: repeat(2, minmax(0, 1fr)); gap: 1.25rem; }
+.what-if { display: grid; grid-template-columns: minmax(0, 1fr); gap: 1.25rem; }
+footer.hint { max-width: 46rem; margin: 1.5rem auto 0; text-align: center; }
 
 @media (max-width: 72rem) {
   .workspace { grid-template: "room stage" auto "bylaws stage" 1fr / 18.5rem minmax(0, 1fr); }
 }
 
-@media (max-width: 60rem) {
-  .what-if { grid-template-columns: minmax(0, 1fr); }
+/* The map stands beside both tables, and the minutes run underneath. */
+@media (min-width: 66rem) {
+  .what-if { grid-template-columns: minmax(0, 5fr) minmax(0, 6fr); }
+  .what-if > :global(:first-child) { grid-row: span 2; }
+  .what-if > :global(:last-child) { grid-column: span 2; }
 }
 
 @media (max-width: 47rem) {

@@ -3,9 +3,9 @@ import site
 import widgets/shortcuts { Command }
 import widgets/toasts
 import widgets/tooltips
-import ./views/answer { Answer }
 import ./sharing { IncomingLink }
 import ./state
+import ./views/answer { Answer, Ticker }
 import ./views/boardroom { Boardroom }
 import ./views/bylaws_form { BylawsForm }
 import ./views/counts_form { CountsForm }
@@ -31,46 +31,51 @@ fn press(key: KeyEvent) {
 }
 
 view Page() {
-  // While the typed numbers don't add up, the table still has the last ones that did.
-  live is_stale = state.mismatch is not none
-
   <div class="page" on.keydown={press(event)}>
-    <header class="masthead">
-      <h1><Icon name={icons.gavel}/>"Does the Motion Carry?"</h1>
-      <label class="motion">
-        "Motion"
-        <input
-          placeholder="What is the board voting on?"
-          value={state.meeting.motion}
-          on.input={state.set_motion(value)}
-        />
-      </label>
-      <Toolbar/>
-    </header>
+    <Masthead/>
     <main>
       <div class="workspace">
         <div class="stage">
           <Answer/>
-          <div class.stale={@is_stale} inert={@is_stale}><Boardroom/></div>
+          <DimmedIfStale><Boardroom/></DimmedIfStale>
         </div>
-        <section class="panel room">
-          <h2>"The meeting"</h2>
-          <CountsForm/>
-        </section>
-        <section class="panel bylaws">
-          <h2>"Your bylaws"</h2>
-          <BylawsForm/>
-        </section>
+        <section class="panel room"><h2>"The meeting"</h2><CountsForm/></section>
+        <section class="panel bylaws"><h2>"Your bylaws"</h2><BylawsForm/></section>
       </div>
-      <div class="what-if" class.stale={@is_stale} inert={@is_stale}>
-        <EndingsMap/>
-        <Departures/>
-        <OtherWordings/>
-        <Record/>
-      </div>
+      <DimmedIfStale>
+        <div class="what-if"><EndingsMap/><Departures/><OtherWordings/><Record/></div>
+      </DimmedIfStale>
     </main>
+    <footer class="hint">
+      "“Settled” means that nothing the members yet to vote could do, by voting or abstaining, would change the result. "
+      "There are no proxies or casting votes here, and your bylaws have the last word. "
+      "What you enter is saved in this browser."
+    </footer>
+    <Ticker/>
     <IncomingLink/>
     <toasts.ToastList/>
     <tooltips.Tooltips/>
   </div>
+}
+
+view Masthead() {
+  <header class="masthead">
+    <h1><Icon name={icons.gavel}/>"Does the Motion Carry?"</h1>
+    <label class="motion">
+      "Motion"
+      <input
+        placeholder="What is the board voting on?"
+        value={state.meeting.motion}
+        on.input={state.set_motion(value)}
+      />
+    </label>
+    <Toolbar/>
+  </header>
+}
+
+// While the typed numbers don't add up, these views still show the last ones that did.
+view DimmedIfStale(children: view()) {
+  live is_stale = state.mismatch is not none
+
+  <div class.stale={@is_stale} inert={@is_stale}>children()</div>
 }

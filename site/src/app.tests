@@ -11,7 +11,7 @@ test "a close vote is followed until it's settled" {
   expect headline(tab) == "It could go either way. Not settled"
   expect reasons(tab) == [
     "It has 4 yes votes, and needs 5 if the rest all vote.",
-    "1 more yes vote would make it certain. 3 more no votes would stop it.",
+    "1 more yes vote would make it certain. 3 more no votes would rule it out.",
     "One departure wouldn’t void it. The quorum has 3 to spare.",
   ]
 
@@ -109,4 +109,21 @@ test "a name is kept however the dialog closes, and typing it is one step to und
   expect tab.is_visible("Zoë: Yes")
   tab.click("Undo")
   expect tab.is_visible("Bao: Yes") and tab.is_disabled("Undo")
+}
+
+test "the page fits a phone, where the answer stays in sight of the forms" {
+  tab = open_tab("/")
+  tab.resize(340, 700)
+  tab.click("Majority: 3/4")
+  expect tab.texts(css(".ticker")) == ["It could go either way. 4–2"]
+  expect 600.0 < tab.bounding_box(css(".ticker")).y < 680.0
+  expect not tab.overflows_horizontally(css("html"))
+
+  enter(tab, "Seats", "0")
+  expect tab.texts(css(".ticker")) == ["A board needs at least one seat."]
+}
+
+test "clicking and typing at random never breaks the page" {
+  set_time_limit(120s)
+  open_tab("/").run_random_steps(200)
 }

@@ -18,3 +18,27 @@ li { display: flex; gap: 0.6rem; }
 li :global(svg) { flex: none; margin-top: 0.2em; color: var(--tone); }
 .urgent { --tone: var(--void); color: var(--tone); font-weight: 600; }
 button { justify-self: start; }
+
+.ticker {
+  position: sticky;
+  bottom: 0.5rem;
+  z-index: 5;
+  display: none;
+  justify-content: space-between;
+  margin: 1rem 0 0;
+  padding: 0.7rem 1rem;
+  border-radius: 12px;
+  background: var(--tone);
+  box-shadow: 0 2px 12px #0004;
+  color: var(--card);
+  font-size: 1rem;
+  font-weight: 600;
+}
+
+@media screen and (max-width: 47rem) {
+  .ticker { display: flex; }
+  .answer { padding-inline: 1rem; }
+  header { column-gap: 0.5rem; }
+  h2 { font-size: 1.4rem; }
+  ul { font-size: 0.9rem; }
+}

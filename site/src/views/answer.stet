@@ -38,3 +38,17 @@ view NoVerdict(mismatch: Mismatch) {
     </button>
   </div>
 }
+
+// On a phone the forms are a screen away from the answer, so its headline stays in sight.
+pub view Ticker() {
+  live reading = verdict.reading(forecast(state.bylaws, state.tally))
+
+  if state.mismatch is some(mismatch) {
+    <p class="ticker tone-mismatch" aria-hidden="true">{verdict.explain_mismatch(mismatch)}</p>
+  } else {
+    <p class="ticker tone-{@reading.tone}" aria-hidden="true">
+      <span>"{@reading.headline} "</span>
+      <span>"{state.tally.yes}–{state.tally.no}"</span>
+    </p>
+  }
+}

@@ -1,6 +1,6 @@
 .chart {
   display: grid;
-  grid-template-columns: auto minmax(0, min(24rem, 4.25rem * var(--steps) + 2.5rem));
+  grid-template-columns: auto minmax(0, min(26rem, 5.75rem * var(--steps) + 2.5rem));
   justify-content: center;
   align-items: center;
 }
@@ -25,7 +25,7 @@
   border-radius: 14%;
   background: color-mix(in srgb, var(--tone) 16%, var(--card));
   color: var(--tone);
-  font-size: min(1.05rem, 26cqw / var(--steps));
+  font-size: min(1.2rem, 26cqw / var(--steps));
   line-height: 1.15;
   text-align: center;
 }

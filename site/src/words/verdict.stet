@@ -56,7 +56,7 @@ pub fn remaining_votes(bylaws: Bylaws, tally: Tally) -> Text {
 
   match no_to_block(bylaws, tally) {
     some(0) => sentences.push("It fails if the quorum holds.")
-    some(no) => sentences.push("{no.with_noun("more no vote", "more no votes")} would stop it.")
+    some(no) => sentences.push("{no.with_noun("more no vote", "more no votes")} would rule it out.")
     none => sentences.push("Voting no can’t stop it.")
   }
 
