@@ -30,32 +30,30 @@ pub fn Board.tally(self) -> Tally {
 // names and their votes.
 pub fn Board.rearrange(edit self, target: Tally) {
   require target.seats() >= 1
-  tested claim @tally() == target
+  claim @tally() == target
 
-  current = @tally()
-  var lacking = Status.all.flat_map(status => surplus(target, current, status))
+  loop {
+    spare = Status.all.first_where(status => @number(status) > target.number(status))
+    lacking = Status.all.first_where(status => @number(status) < target.number(status))
 
-  for status in Status.all.flat_map(status => surplus(current, target, status)) {
-    index = @next_to_change(status) else panic("a surplus status has a seat")
-    if lacking.pop() is some(wanted) {
-      @seats[index].status = wanted
-    } else {
-      _ = @seats.remove(index)
+    match (spare, lacking) {
+      (some(from), some(to)) => @seats[@next_to_change(from)].status = to
+      (some(from), none) => _ = @seats.remove(@next_to_change(from))
+      (none, some(to)) => @seats.push(Seat { status: to })
+      (none, none) => return
     }
   }
-
-  for status in lacking { @seats.push(Seat { status }) }
-}
-
-// The status, once for each seat by which `tally` has more of it than `other`.
-fn surplus(tally: Tally, other: Tally, status: Status) -> List<Status> {
-  List.filled(max(0, tally.number(status) - other.number(status)), status)
 }
 
 // Votes fill the table clockwise, and are taken back from the far end.
-fn Board.next_to_change(self, status: Status) -> Int? {
-  if status == :waiting { return @seats.find_where(seat => seat.status == status) }
-  @seats.find_last_where(seat => seat.status == status)
+fn Board.next_to_change(self, status: Status) -> Int {
+  index = if status == :waiting {
+    @seats.find_where(seat => seat.status == status)
+  } else {
+    @seats.find_last_where(seat => seat.status == status)
+  }
+
+  index else panic("no seat has the status that's spare")
 }
 
 // Takes back every vote and abstention, and leaves attendance and recusals as they are.

@@ -11,6 +11,7 @@ fn without(tally: Tally, who: Status) -> Tally {
   require can_leave(tally, who)
   claim result.number(who) == tally.number(who) - 1 and result.present() == tally.present() - 1
   claim result.seats() == tally.seats() and result.in_office() == tally.in_office()
+  claim result.recused + result.recused_away == tally.recused + tally.recused_away
 
   absent = tally.absent + 1
   match who {

@@ -43,9 +43,23 @@ pub fn Tally.count(self, is_counted: fn(Status) -> Bool) -> Count {
   Status.all.sum(status => if is_counted(status) { @number(status) } else { 0 })
 }
 
-pub fn Tally.seats(self) -> Count { @count(_ => true) }
-pub fn Tally.in_office(self) -> Count { @count(status => status != :vacant) }
-pub fn Tally.present(self) -> Count { @count(status => status.is_present) }
+pub fn Tally.present(self) -> Count {
+  claim result == @yes + @no + @abstain + @waiting + @recused
+
+  @count(status => status.is_present)
+}
+
+pub fn Tally.in_office(self) -> Count {
+  claim result == @present() + @recused_away + @absent
+
+  @count(status => status != :vacant)
+}
+
+pub fn Tally.seats(self) -> Count {
+  claim result == @in_office() + @vacant
+
+  @count(_ => true)
+}
 
 // The tally once this many of the waiting members have voted or abstained.
 pub fn Tally.after(self, yes: Count = 0, no: Count = 0, abstain: Count = 0) -> Tally {
@@ -63,6 +77,9 @@ pub fn Tally.after(self, yes: Count = 0, no: Count = 0, abstain: Count = 0) -> T
 // The final tally, if this many more vote yes and no, and the rest abstain.
 pub fn Tally.ending(self, yes: Count, no: Count) -> Tally {
   require yes + no <= @waiting
+  claim result.yes == @yes + yes and result.no == @no + no and result.waiting == 0
+  claim result.present() == @present() and result.recused == @recused
+  claim (result.recused_away, result.absent, result.vacant) == (@recused_away, @absent, @vacant)
 
   @after(yes, no, @waiting - yes - no)
 }

@@ -16,6 +16,10 @@ pub table Reading | standing: Str   | headline: Str             | summary: Str  
 }
 
 pub fn reading(prospects: Forecast) -> Reading {
+  claim (result == :carries) == (prospects.settled() == :carries)
+  claim (result == :defeated) == (prospects.settled() == :defeated)
+  claim if result.standing == "Settled" { prospects.settled() is not none }
+
   match prospects.settled() {
     some(:carries) => :carries
     some(:defeated) => :defeated
