@@ -25,6 +25,7 @@ test "a departure can turn a result without voiding it" {
 
 test "late arrivals reopen a result only if there are enough of them" {
   expect arrivals_to_reopen(Bylaws {}, Tally { yes: 4, no: 2, absent: 3 }) == 2
+  expect arrivals_to_reopen(Bylaws {}, Tally { yes: 4, no: 2, absent: 2 }) == 2
   expect arrivals_to_reopen(Bylaws {}, Tally { yes: 4, no: 2, absent: 1 }) is none
 }
 

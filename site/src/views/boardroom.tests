@@ -56,3 +56,20 @@ test "a vote is recorded at its own chair, and the counts follow" {
   expect tab.texts(css(".score > *")) == ["5–2", "1 yet to vote"]
   expect headline(tab) == "The motion carries. Settled"
 }
+
+test "each chair is colored by its status, and is nearest to its own segment" {
+  tab = open_tab("/")
+  expect tab.attribute(css("button.status-recused"), "aria-label") == "Jonas: Recused"
+  expect tab.count(css("button.status-yes")) == 4 and tab.count(css("button.status-no")) == 2
+
+  segments = List.filled_by(13, i => center(tab, "g.ring-quorum path:nth-child({i + 1})"))
+  for index, own in segments {
+    (x, y) = center(tab, ".place:nth-of-type({index + 1}) button")
+    expect segments.min_by(it => (it.0 - x).hypot(it.1 - y)) == own
+  }
+}
+
+fn center(tab: BrowserTab, selector: Str) -> (F64, F64) {
+  box = tab.bounding_box(css(selector))
+  (box.x + box.width / 2.0, box.y + box.height / 2.0)
+}

@@ -28,6 +28,7 @@ test "each setting of the quorum takes effect" {
   expect reasons(tab)[0] == "A quorum takes 10 members, and the count is 3."
   tab.click("Abstainers count toward it")
   expect reasons(tab)[0] == "A quorum takes 10 members, and the count is 2."
+  expect reasons(tab)[2] == "Call in 8 members who would count toward it."
   enter(tab, "Quorum: never fewer than", "13")
   expect reasons(tab)[0] == "A quorum takes 13 members, and the count is 2."
   expect reasons(tab)[2] == "Even if everyone absent came in, it would fall short."

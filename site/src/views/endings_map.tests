@@ -20,6 +20,10 @@ test "yes votes run to the right, and no votes run up" {
   all_no = tab.bounding_box(css("[aria-label='0 yes, 3 no, 0 abstaining: Fails']"))
   expect all_yes.x > origin.x and all_yes.y == origin.y
   expect all_no.y < origin.y and all_no.x == origin.x
+
+  // Each number has a tick on the left and then one below, so these two are the threes.
+  expect tab.bounding_box(css(".tick:nth-child(7)", text: "3")).y == all_no.y
+  expect tab.bounding_box(css(".tick:nth-child(8)", text: "3")).x == all_yes.x
 }
 
 test "a finished vote has one tile, and the largest board has all of its own" {
