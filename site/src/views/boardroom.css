@@ -1,5 +1,5 @@
 .boardroom { display: flex; flex-wrap: wrap; gap: 1rem; align-items: center; justify-content: center; }
-.diagram { position: relative; flex: 100 1 23rem; max-width: 36rem; aspect-ratio: 1; container-type: inline-size; }
+.diagram { position: relative; flex: 100 1 21rem; max-width: 36rem; aspect-ratio: 1; container-type: inline-size; }
 .diagram > svg { display: block; width: 100%; height: 100%; }
 
 .wood { fill: #7a5234; stroke: #5c3b22; stroke-width: 0.4; filter: drop-shadow(0 0.8px 1px #0005); }

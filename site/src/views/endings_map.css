@@ -1,4 +1,7 @@
+section.panel { grid-template-rows: auto auto 1fr auto; }
+
 .chart {
+  align-self: center;
   display: grid;
   grid-template-columns: auto minmax(0, min(26rem, 5.75rem * var(--steps) + 2.5rem));
   justify-content: center;

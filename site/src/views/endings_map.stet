@@ -23,7 +23,7 @@ pub view EndingsMap() {
       <p class="hint">"Nobody is left to vote, so there’s only one."</p>
     } else {
       <p class="hint">
-        "Each tile is one way for the {members(@waiting)} yet to vote to split. Whoever is left over abstains."
+        "Each tile is something that the {members(@waiting)} yet to vote could do. Anyone who doesn’t vote abstains."
       </p>
     }
     <div
