@@ -64,6 +64,9 @@ pub fn Tally.seats(self) -> Count {
 // The tally once this many of the waiting members have voted or abstained.
 pub fn Tally.after(self, yes: Count = 0, no: Count = 0, abstain: Count = 0) -> Tally {
   require yes + no + abstain <= @waiting
+  claim result.yes == @yes + yes and result.no == @no + no and result.abstain == @abstain + abstain
+  claim result.present() == @present() and result.recused == @recused
+  claim (result.recused_away, result.absent, result.vacant) == (@recused_away, @absent, @vacant)
 
   Tally {
     ..self,
