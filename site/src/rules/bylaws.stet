@@ -87,6 +87,7 @@ pub fn QuorumRule.measure(self, tally: Tally) -> Measure {
   spec whole = if @base == :seats { tally.seats() } else { tally.in_office() }
   claim result.count == tally.yes + tally.no + tally.waiting + abstainers + recused_here
   claim result.denominator == whole - recused_out
+  claim result.needed == @requirement.needed(result.denominator)
   claim result.is_met() == @requirement.is_met(result.count, result.denominator)
 
   count = tally.count(status => @role(status) == :counted)
@@ -106,6 +107,7 @@ pub fn MajorityRule.measure(self, tally: Tally) -> Measure {
     :seats => in_office + tally.vacant
   }
 
+  claim result.needed == @requirement.needed(result.denominator)
   claim result.is_met() == @requirement.is_met(result.count, result.denominator)
 
   count = tally.count(status => @role(status) == :counted)
@@ -120,7 +122,12 @@ pub table Outcome | label: Str {
   void            | "No quorum"
 }
 
-pub fn Bylaws.has_quorum(self, tally: Tally) -> Bool { @quorum.measure(tally).is_met() }
+pub fn Bylaws.has_quorum(self, tally: Tally) -> Bool {
+  spec quorum = @quorum.measure(tally)
+  claim result == @quorum.requirement.is_met(quorum.count, quorum.denominator)
+
+  @quorum.measure(tally).is_met()
+}
 
 // Decides a vote in which nobody is still waiting.
 pub fn Bylaws.outcome(self, tally: Tally) -> Outcome {

@@ -17,6 +17,10 @@ pub fn Forecast.allows(self, outcome: Outcome) -> Bool {
 
 // The outcome, if only one is left.
 pub fn Forecast.settled(self) -> Outcome? {
+  claim every outcome: Outcome {
+    (result == outcome) == (every other: Outcome { @allows(other) == (other == outcome) })
+  }
+
   match (@can_carry, @can_fail, @can_be_void) {
     (true, false, false) => :carries
     (false, true, false) => :defeated

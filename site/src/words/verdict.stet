@@ -2,8 +2,12 @@
 import ../rules/bylaws { Bylaws }
 import ../rules/counts { Mismatch }
 import ../rules/door { departures, has_quorum_if_all_come, one_departure_voids }
-import ../rules/forecast { Forecast, abstentions_to_void, forecast, no_to_block, yes_to_carry }
+import ../rules/forecast {
+  Forecast, abstentions_to_void, forecast, no_ending_is_missed, no_to_block,
+  nothing_carries_without_a_quorum, yes_to_carry,
+}
 import ../rules/tally { Tally }
+import ../rules/threshold { Count }
 
 // Every forecast reads in one of these ways. `summary` is for a badge, and `tone` picks its color.
 pub table Reading | standing: Str   | headline: Str             | summary: Str      | tone: Literal {
@@ -20,6 +24,17 @@ pub fn reading(prospects: Forecast) -> Reading {
   claim (result == :defeated) == (prospects.settled() == :defeated)
   claim if result.standing == "Settled" { prospects.settled() is not none }
 
+  // These name the words themselves, so that they cover the table above too.
+  spec words = (result.standing, result.headline, result.summary)
+  claim match (prospects.can_carry, prospects.can_fail, prospects.can_be_void) {
+    (true, false, false) => words == ("Settled", "The motion carries.", "Carries")
+    (false, true, false) => words == ("Settled", "The motion fails.", "Fails")
+    (false, false, _) => words == ("No valid vote", "There is no quorum.", "No quorum")
+    (true, true, _) => words == ("Not settled", "It could go either way.", "Still open")
+    (true, false, true) => words == ("Not settled", "It hangs on the quorum.", "Carries or void")
+    (false, true, true) => words == ("Not settled", "It can no longer carry.", "Fails or void")
+  }
+
   match prospects.settled() {
     some(:carries) => :carries
     some(:defeated) => :defeated
@@ -28,6 +43,23 @@ pub fn reading(prospects: Forecast) -> Reading {
     none if not prospects.can_carry => :lost
     none => :open
   }
+}
+
+// However the remaining members split, the headline won't turn out to have been wrong.
+pub proof fn no_ending_belies_the_headline(bylaws: Bylaws, tally: Tally, yes: Count, no: Count) {
+  require yes + no <= tally.waiting
+
+  spec headline = reading(forecast(bylaws, tally)).headline
+  spec outcome = bylaws.outcome(tally.ending(yes, no))
+  claim (headline == "There is no quorum.") == not bylaws.has_quorum(tally)
+  claim if headline == "There is no quorum." { outcome == :void }
+  claim if headline == "The motion carries." { outcome == :carries }
+  claim if headline == "The motion fails." { outcome == :defeated }
+  claim if headline == "It hangs on the quorum." { outcome != :defeated }
+  claim if headline == "It can no longer carry." { outcome != :carries }
+
+  no_ending_is_missed(bylaws, tally, yes, no)
+  nothing_carries_without_a_quorum(bylaws, tally)
 }
 
 pub fn members(count: Int) -> Text { count.with_noun("member", "members") }
