@@ -31,6 +31,12 @@ table leaver(who: Status) -> Str {
 }
 
 pub fn if_one_leaves(bylaws: Bylaws, tally: Tally) -> List<Scenario> {
+  spec leavers = departures(bylaws, tally)
+  claim result.size == leavers.size
+  claim every i, row in result {
+    row.change == leaver(leavers[i].who) and row.reading == reading(leavers[i].forecast)
+  }
+
   departures(bylaws, tally)
     .map(departure => scenario(leaver(departure.who), bylaws, departure.tally))
 }
