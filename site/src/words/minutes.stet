@@ -1,13 +1,48 @@
 // A paragraph for the minutes. It names nobody, since typed counts don't say who voted which way.
 import ../rules/bylaws { Bylaws }
+import ../rules/forecast { forecast, nothing_carries_without_a_quorum }
 import ../rules/meeting { Meeting }
 import ../rules/tally { Tally }
-import ./verdict { members }
+import ./verdict { members, reading }
+
+// The words that the minutes must end with, going by the verdict at the top of the page.
+spec fn last_words(bylaws: Bylaws, tally: Tally) -> [u8] {
+  match reading(forecast(bylaws, tally)) {
+    :void => "For want of a quorum, the motion was not decided.".bytes
+    :carries if tally.waiting == 0 => "The motion carried.".bytes
+    :defeated if tally.waiting == 0 => "The motion failed.".bytes
+    else => " yet to vote.".bytes
+  }
+}
 
 pub fn write(meeting: Meeting) -> Text {
+  spec votes = meeting.board.tally()
+  claim result.bytes.ends_with(last_words(meeting.bylaws, votes))
+
+  // No motion goes on the record as carried without a quorum, or without the votes.
+  claim if result.ends_with("The motion carried.") {
+    votes.waiting == 0
+      and meeting.bylaws.has_quorum(votes)
+      and meeting.bylaws.majority.measure(votes).is_met()
+  }
+
   tally = meeting.board.tally()
   title = if meeting.motion.is_blank() { "" } else { "Motion: “{meeting.motion.trim()}”. " }
-  "{title}{attendance(tally)} {decision(meeting.bylaws, tally)}"
+  paragraph = "{title}{attendance(tally)} {decision(meeting.bylaws, tally)}"
+  proof only_a_win_ends_as_carried(paragraph.bytes, meeting.bylaws, tally)
+  paragraph
+}
+
+proof fn only_a_win_ends_as_carried(paragraph: [u8], bylaws: Bylaws, tally: Tally) {
+  require paragraph.ends_with(last_words(bylaws, tally))
+  claim if paragraph.ends_with("The motion carried.") {
+    tally.waiting == 0 and bylaws.outcome(tally) == :carries
+  }
+
+  // Of the four endings, only "carried." has an r five places from its end.
+  spec words = last_words(bylaws, tally)
+  prove paragraph[paragraph.size - 5] == words[words.size - 5]
+  prove if paragraph.ends_with("The motion carried.") { paragraph[paragraph.size - 5] == 'r' }
 }
 
 fn attendance(tally: Tally) -> Text {
@@ -19,6 +54,9 @@ fn attendance(tally: Tally) -> Text {
 
 // Even a settled result isn't minuted until everyone has voted or abstained.
 fn decision(bylaws: Bylaws, tally: Tally) -> Text {
+  claim result.bytes.ends_with(last_words(bylaws, tally))
+
+  proof nothing_carries_without_a_quorum(bylaws, tally)
   quorum = bylaws.quorum.measure(tally)
   counted = "A quorum required {quorum.needed}, and {quorum.count} counted toward it."
   if not quorum.is_met() {
