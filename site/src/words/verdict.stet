@@ -1,12 +1,12 @@
 // The page's answer, in sentences.
 import ../rules/bylaws { Bylaws }
 import ../rules/counts { Mismatch }
-import ../rules/door { departures, has_quorum_if_all_come, one_departure_voids }
+import ../rules/door { can_leave, departures, has_quorum_if_all_come, one_departure_voids, without }
 import ../rules/forecast {
   Forecast, abstentions_to_void, forecast, no_ending_is_missed, no_to_block,
   nothing_carries_without_a_quorum, yes_to_carry,
 }
-import ../rules/tally { Tally }
+import ../rules/tally { Status, Tally }
 import ../rules/threshold { Count }
 
 // Every forecast reads in one of these ways. `summary` is for a badge, and `tone` picks its color.
@@ -107,6 +107,41 @@ pub fn remaining_votes(bylaws: Bylaws, tally: Tally) -> Text {
 
 // Whether one departure would void the vote, or if there's no quorum, what would make one.
 pub fn departure_risk(bylaws: Bylaws, tally: Tally) -> Text {
+  spec spare = bylaws.quorum.measure(tally).count - bylaws.quorum.measure(tally).needed
+  spec standing = forecast(bylaws, tally).settled()
+  spec one_would_void = any who: Status {
+    can_leave(tally, who) and not bylaws.has_quorum(without(tally, who))
+  }
+
+  spec one_could_void = any who: Status {
+    can_leave(tally, who) and forecast(bylaws, without(tally, who)).can_be_void
+  }
+
+  spec one_could_unsettle = standing is not none and any who: Status {
+    can_leave(tally, who) and forecast(bylaws, without(tally, who)).settled() != standing
+  }
+
+  claim if not bylaws.has_quorum(tally) {
+    if has_quorum_if_all_come(bylaws, tally) {
+      result == "Call in {members(-spare)} who would count toward it."
+    } else {
+      result == "Even if everyone absent came in, it would fall short."
+    }
+  } else if one_would_void {
+    result == "One departure would void it. Everyone who counts toward the quorum has to stay."
+  } else if one_could_void {
+    result == "One departure wouldn’t void it alone, but could if others then abstain."
+  } else if one_could_unsettle {
+    result == "One departure wouldn’t void it, but could change the result."
+  } else {
+    result == "One departure wouldn’t void it. The quorum has {spare} to spare."
+  }
+
+  // Nobody is told that it's safe to leave when their going would end the quorum.
+  claim if result.starts_with("One departure wouldn’t") {
+    bylaws.has_quorum(tally) and not one_would_void
+  }
+
   quorum = bylaws.quorum.measure(tally)
   if not quorum.is_met() {
     if not has_quorum_if_all_come(bylaws, tally) {
@@ -121,6 +156,10 @@ pub fn departure_risk(bylaws: Bylaws, tally: Tally) -> Text {
   }
 
   afterward = departures(bylaws, tally).map(departure => departure.forecast)
+  prove every who: Status {
+    if can_leave(tally, who) { afterward.has(forecast(bylaws, without(tally, who))) }
+  }
+
   if afterward.any(it => it.can_be_void) {
     return "One departure wouldn’t void it alone, but could if others then abstain."
   }
