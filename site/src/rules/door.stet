@@ -82,17 +82,32 @@ pub proof fn leaving_adds_nothing(bylaws: Bylaws, tally: Tally, who: Status) {
   claim left.yes <= tally.yes and left.no <= tally.no
 }
 
-fn with_arrivals(tally: Tally, arrivals: Count) -> Tally {
-  require arrivals <= tally.absent
+// Members who come into the room. A recused one can't vote, but may still raise a denominator.
+pub data Arrivals { voters: Count = 0, recused: Count = 0 }
 
-  Tally { ..tally, absent: tally.absent - arrivals, waiting: tally.waiting + arrivals }
+pub fn with_arrivals(tally: Tally, voters: Count, recused: Count) -> Tally {
+  require voters <= tally.absent and recused <= tally.recused_away
+
+  Tally {
+    ..tally,
+    waiting: tally.waiting + voters,
+    absent: tally.absent - voters,
+    recused: tally.recused + recused,
+    recused_away: tally.recused_away - recused,
+  }
 }
 
-// The fewest absent members who could change a settled result by coming in to vote.
-pub fn arrivals_to_reopen(bylaws: Bylaws, tally: Tally) -> Count? {
+// The fewest members who could change a settled result by coming in, with as few of them recused
+// as will do.
+pub fn arrivals_to_reopen(bylaws: Bylaws, tally: Tally) -> Arrivals? {
   called = try forecast(bylaws, tally).settled()
-  for arrivals in 1..=tally.absent {
-    if forecast(bylaws, with_arrivals(tally, arrivals)).settled() != called { return arrivals }
+  for total in 1..=tally.absent + tally.recused_away {
+    for recused in max(0, total - tally.absent)..=min(total, tally.recused_away) {
+      voters = total - recused
+      if forecast(bylaws, with_arrivals(tally, voters, recused)).settled() != called {
+        return Arrivals { voters, recused }
+      }
+    }
   }
 
   none
@@ -100,6 +115,5 @@ pub fn arrivals_to_reopen(bylaws: Bylaws, tally: Tally) -> Count? {
 
 // Whether there would be a quorum if every member came, including those who are recused.
 pub fn has_quorum_if_all_come(bylaws: Bylaws, tally: Tally) -> Bool {
-  recused = tally.recused + tally.recused_away
-  bylaws.has_quorum(Tally { ..with_arrivals(tally, tally.absent), recused, recused_away: 0 })
+  bylaws.has_quorum(with_arrivals(tally, tally.absent, tally.recused_away))
 }

@@ -46,6 +46,40 @@ test "a settled result says whether late arrivals could reopen it" {
   expect tab.texts(css(".arrivals")) == ["Late arrivals couldn’t change the result."]
 }
 
+test "a recused member who comes in is a late arrival too, where that raises the bar" {
+  tab = open_tab("/")
+  tab.type("Majority: share of", "of the members present")
+  tab.click("That includes the recused")
+  enter_counts(tab, Counts { seats: 9, present: 6, recused_away: 2, yes: 4, no: 2 })
+  expect headline(tab) == "The motion carries. Settled"
+  expect tab.texts(css(".arrivals"))
+    == ["If 2 absent members came in (1 recused), the result could change."]
+
+  // The page agrees when they do come in, even if the voter abstains.
+  enter_counts(tab, Counts {
+    seats: 9,
+    present: 8,
+    recused: 1,
+    recused_away: 1,
+    yes: 4,
+    no: 2,
+    abstain: 1,
+  })
+
+  expect headline(tab) == "The motion fails. Settled"
+
+  // Nobody who may vote is out of the room.
+  enter_counts(tab, Counts { seats: 8, present: 7, recused_away: 1, yes: 4, no: 3 })
+  expect tab.texts(css(".arrivals"))
+    == ["If 1 absent member came in (1 recused), the result could change."]
+  tab.click("That includes the recused")
+  expect tab.texts(css(".arrivals")) == ["Late arrivals couldn’t change the result."]
+
+  enter_counts(tab, Counts { seats: 9, present: 7, recused_away: 1, yes: 4, no: 3 })
+  expect tab.texts(css(".arrivals"))
+    == ["If 1 absent member came in (none recused), the result would be open again."]
+}
+
 test "the same votes are decided under each wording" {
   tab = open_tab("/")
   tab.click("Abstained: one more")

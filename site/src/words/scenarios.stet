@@ -52,9 +52,15 @@ pub fn under_each_base(bylaws: Bylaws, tally: Tally) -> List<Scenario> {
 // "Settled" speaks only of those in the room, so this says what the absent could still do.
 pub fn late_arrivals(bylaws: Bylaws, tally: Tally) -> Text? {
   called = try forecast(bylaws, tally).settled()
-  if called == :void or tally.absent == 0 { return none }
+  if called == :void or tally.present() == tally.in_office() { return none }
 
   arrivals =
     arrivals_to_reopen(bylaws, tally) else return "Late arrivals couldn’t change the result."
-  "If {arrivals.with_noun("absent member", "absent members")} came in, the result would be open again."
+  who = (arrivals.voters + arrivals.recused).with_noun("absent member", "absent members")
+  if arrivals.recused > 0 {
+    return "If {who} came in ({arrivals.recused} recused), the result could change."
+  }
+
+  proviso = if tally.recused_away > 0 { " (none recused)" } else { "" }
+  "If {who} came in{proviso}, the result would be open again."
 }
