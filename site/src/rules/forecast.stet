@@ -125,13 +125,38 @@ pub data Ending { yes: Count, no: Count, abstain: Count, outcome: Outcome }
 
 // Every split, from the fewest yes votes to the most, and within that from the fewest noes.
 pub fn endings(bylaws: Bylaws, tally: Tally) -> List<Ending> {
+  claim every split in result {
+    split.yes + split.no + split.abstain == tally.waiting
+      and split.outcome == bylaws.outcome(tally.ending(split.yes, split.no))
+  }
+
+  // No split is left out, and none is counted twice.
+  claim every yes: Count {
+    every no: Count {
+      result.count(split => split.yes == yes and split.no == no) == Int(yes + no <= tally.waiting)
+    }
+  }
+
   var found = List<Ending>()
   for yes in 0..=tally.waiting {
+    invariant lists_splits_before(found, tally.waiting, yes, 0)
+
     for no in 0..=tally.waiting - yes {
+      invariant lists_splits_before(found, tally.waiting, yes, no)
+
       outcome = bylaws.outcome(tally.ending(yes, no))
       found.push(Ending { yes, no, abstain: tally.waiting - yes - no, outcome })
     }
   }
 
   found
+}
+
+spec fn lists_splits_before(found: [Ending], waiting: Int, next_yes: Int, next_no: Int) -> Bool {
+  every yes: Count {
+    every no: Count {
+      found.count(split => split.yes == yes and split.no == no)
+        == Int(yes + no <= waiting and (yes < next_yes or (yes == next_yes and no < next_no)))
+    }
+  }
 }

@@ -1,9 +1,10 @@
 // The same vote with one thing changed, as rows for a table.
 import fields
 import ../rules/bylaws { Bylaws, MajorityBase, MajorityRule, Measure }
-import ../rules/door { arrivals_to_reopen, departures }
+import ../rules/door { arrivals_to_reopen, could_reopen, departures }
 import ../rules/forecast { forecast }
 import ../rules/tally { Status, Tally }
+import ../rules/threshold { Count }
 import ./verdict { Reading, reading }
 
 pub data Scenario { change: Text, quorum: Text, majority: Text, reading: Reading }
@@ -51,6 +52,16 @@ pub fn under_each_base(bylaws: Bylaws, tally: Tally) -> List<Scenario> {
 
 // "Settled" speaks only of those in the room, so this says what the absent could still do.
 pub fn late_arrivals(bylaws: Bylaws, tally: Tally) -> Text? {
+  spec is_decided = forecast(bylaws, tally).settled() is some(:carries | :defeated)
+  claim (result is not none) == (is_decided and tally.absent + tally.recused_away > 0)
+
+  // Nobody is told that the absent don't matter when they do.
+  claim if result is some(sentence) {
+    (sentence == "Late arrivals couldn’t change the result.") == (every voters: Count {
+      every recused: Count { not could_reopen(bylaws, tally, voters, recused) }
+    })
+  }
+
   called = try forecast(bylaws, tally).settled()
   if called == :void or tally.present() == tally.in_office() { return none }
 
