@@ -53,6 +53,27 @@ test "each setting of the majority takes effect" {
   expect reasons(tab)[0] == "It has 8 yes votes, and needs 9."
 }
 
+test "a typed share is kept exactly, whichever comparison is pressed" {
+  tab = open_tab("/")
+  enter(tab, "Majority: fraction", "2/3")
+  expect reasons(tab)[0] == "It has 4 yes votes, and needs 7 if the rest all vote."
+  tab.click("Majority: at least")
+  expect reasons(tab)[0] == "It has 4 yes votes, and needs 6 if the rest all vote."
+  enter(tab, "Majority: fraction", "66.7%")
+  expect reasons(tab)[0] == "It has 4 yes votes, and needs 7 if the rest all vote."
+  enter(tab, "Majority: fraction", "66.6%")
+  expect reasons(tab)[0] == "It has 4 yes votes, and needs 6 if the rest all vote."
+  tab.click("Majority: more than")
+  expect tab.value("Majority: fraction") == "666/1000"
+
+  // Nothing is more than all, so the form shows the usual majority in its place.
+  tab.click("Majority: at least")
+  enter(tab, "Majority: fraction", "100%")
+  expect reasons(tab)[0] == "It has 4 yes votes, and needs 9 if the rest all vote."
+  tab.click("Majority: more than")
+  expect tab.value("Majority: fraction") == "1/2"
+}
+
 test "a fraction that makes no sense is explained, and the old one stands" {
   tab = open_tab("/")
   enter(tab, "Majority: fraction", "1/1")
