@@ -58,6 +58,12 @@ fn Board.next_to_change(self, status: Status) -> Int {
 
 // Takes back every vote and abstention, and leaves attendance and recusals as they are.
 pub fn Board.clear_votes(edit self) {
+  claim @seats.size == old @seats.size
+  claim every i, was in old @seats {
+    @seats[i]
+      == if was.status is :yes | :no | :abstain { Seat { ..was, status: :waiting } } else { was }
+  }
+
   for edit seat in @seats {
     if seat.status is :yes | :no | :abstain { seat.status = :waiting }
   }

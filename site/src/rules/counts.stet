@@ -40,6 +40,10 @@ pub fn Counts.get(self, field: Field) -> Count {
 }
 
 pub fn Counts.changed(self, field: Field, count: Count) -> Counts {
+  claim every other: Field {
+    result.get(other) == if other == field { count } else { @get(other) }
+  }
+
   match field {
     :seats => Counts { ..self, seats: count }
     :vacancies => Counts { ..self, vacancies: count }
@@ -61,6 +65,19 @@ pub type Mismatch =
   | too_many_votes(votes: Int, voters: Int)
 
 pub fn Counts.from_tally(tally: Tally) -> Counts {
+  claim every field: Field {
+    result.get(field) == match field {
+      :seats => tally.seats()
+      :vacancies => tally.vacant
+      :present => tally.present()
+      :recused => tally.recused
+      :recused_away => tally.recused_away
+      :yes => tally.yes
+      :no => tally.no
+      :abstain => tally.abstain
+    }
+  }
+
   Counts {
     seats: tally.seats(),
     vacancies: tally.vacant,

@@ -79,6 +79,10 @@ pub fn position(bylaws: Bylaws, tally: Tally) -> Text {
 
 // What the remaining votes could do.
 pub fn remaining_votes(bylaws: Bylaws, tally: Tally) -> Text {
+  // This is the other place where the page calls a result settled.
+  claim (result == "The {members(tally.waiting)} yet to vote can’t change that.")
+    == (tally.waiting > 0 and forecast(bylaws, tally).settled() is some(:carries | :defeated))
+
   if not bylaws.has_quorum(tally) { return "No motion can carry, however anyone votes." }
   if tally.waiting == 0 { return "Nobody in the room is left to vote." }
   if forecast(bylaws, tally).settled() is not none {
