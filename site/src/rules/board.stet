@@ -14,6 +14,9 @@ pub fn Board.tally(self) -> Tally {
     result.number(status) == @seats.count(seat => seat.status == status)
   }
 
+  claim result.seats() == @seats.size
+
+  proof every_seat_is_counted_once(@seats)
   Tally {
     yes: @number(:yes),
     no: @number(:no),
@@ -26,13 +29,21 @@ pub fn Board.tally(self) -> Tally {
   }
 }
 
+proof fn every_seat_is_counted_once(seats: [Seat]) {
+  claim Status.all.sum(status => seats.count(seat => seat.status == status)) == seats.size
+}
+
 // Makes the board match a tally by changing as few seats as it can, so that the others keep their
 // names and their votes.
 pub fn Board.rearrange(edit self, target: Tally) {
   require target.seats() >= 1
   claim @tally() == target
+  claim terminates
 
   loop {
+    decreases distance(@tally(), target)
+
+    spec before = @tally()
     spare = Status.all.first_where(status => @number(status) > target.number(status))
     lacking = Status.all.first_where(status => @number(status) < target.number(status))
 
@@ -42,11 +53,41 @@ pub fn Board.rearrange(edit self, target: Tally) {
       (none, some(to)) => @seats.push(Seat { status: to })
       (none, none) => return
     }
+
+    // Each pass moves one or two counts a step toward the target, and leaves the others alone.
+    prove every status: Status {
+      @number(status) == before.number(status) - Int(spare == status) + Int(lacking == status)
+    }
+
+    proof a_step_comes_closer(before, @tally(), target, spare, lacking)
   }
+}
+
+spec fn distance(from: Tally, to: Tally) -> Int {
+  Status.all.sum(status => (from.number(status) - to.number(status)).abs())
+}
+
+proof fn a_step_comes_closer(
+  before: Tally,
+  after: Tally,
+  target: Tally,
+  spare: Status?,
+  lacking: Status?,
+) {
+  require spare is not none or lacking is not none
+  require if spare is some(status) { before.number(status) > target.number(status) }
+  require if lacking is some(status) { before.number(status) < target.number(status) }
+  require every status: Status {
+    after.number(status) == before.number(status) - Int(spare == status) + Int(lacking == status)
+  }
+
+  claim 0 <= distance(after, target) < distance(before, target)
 }
 
 // Votes fill the table clockwise, and are taken back from the far end.
 fn Board.next_to_change(self, status: Status) -> Int {
+  require @number(status) > 0
+
   index = if status == :waiting {
     @seats.find_where(seat => seat.status == status)
   } else {

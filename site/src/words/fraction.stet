@@ -1,4 +1,6 @@
 // Fractions as people type and read them.
+must not panic
+
 import ../rules/threshold { Comparison, Term, Threshold }
 
 pub table Problem | message: Str {
@@ -109,7 +111,7 @@ fn parse_terms(text: Str) -> (Term, Term)? {
 }
 
 // Writes 20/3 as "6⅔", and 27/5 as "5 2/5".
-pub fn mixed_number(numerator: Int, denominator: Term) -> Text {
+pub fn mixed_number(numerator: Size, denominator: Term) -> Text {
   (whole, rest) = (numerator / denominator, numerator % denominator)
   if rest == 0 { return "{whole}" }
 
@@ -126,6 +128,9 @@ pub fn mixed_number(numerator: Int, denominator: Term) -> Text {
   if whole == 0 { part.trim() } else { "{whole}{part}" }
 }
 
-fn common_divisor(a: Int, b: Int) -> Int {
+fn common_divisor(a: Term, b: Int) -> Term {
+  require 0 <= b <= 1000
+  decreases b
+
   if b == 0 { a } else { common_divisor(b, a % b) }
 }

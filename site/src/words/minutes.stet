@@ -1,4 +1,6 @@
 // A paragraph for the minutes. It names nobody, since typed counts don't say who voted which way.
+must not panic  // This covers the rules that it imports too.
+
 import ../rules/bylaws { Bylaws }
 import ../rules/forecast { forecast, nothing_carries_without_a_quorum }
 import ../rules/meeting { Meeting }

@@ -1,4 +1,6 @@
 // The same vote with one thing changed, as rows for a table.
+must not panic
+
 import fields
 import ../rules/bylaws { Bylaws, MajorityBase, MajorityRule, Measure }
 import ../rules/door { arrivals_to_reopen, could_reopen, departures }

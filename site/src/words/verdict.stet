@@ -1,4 +1,6 @@
 // The page's answer, in sentences.
+must not panic  // This covers the rules that it imports too.
+
 import ../rules/bylaws { Bylaws }
 import ../rules/counts { Mismatch }
 import ../rules/door { can_leave, departures, has_quorum_if_all_come, one_departure_voids, without }

@@ -1,4 +1,6 @@
 // The arithmetic behind each number that's needed, written so that anyone can check it.
+must not panic
+
 import ../rules/bylaws { MajorityRule, QuorumRule }
 import ../rules/tally { Tally }
 import ../rules/threshold { Count, Requirement }
