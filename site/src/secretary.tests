@@ -21,6 +21,25 @@ pub fn headline(tab: BrowserTab) -> Text { tab.texts(css(".answer h2, .answer .t
 
 pub fn reasons(tab: BrowserTab) -> List<Text> { tab.texts(css(".answer li")) }
 
+// A ring, clockwise from the top: # is counted, o is only in the denominator and . is left out.
+pub fn ring(tab: BrowserTab, name: Str) -> Text {
+  var marks = ""
+  for number in 1..=tab.count(css("g.ring-{name} path")) {
+    marks += match tab.attribute(css("g.ring-{name} path:nth-child({number})"), "class") {
+      some(class) if class.contains("counted") => "#"
+      some(class) if class.contains("denominator_only") => "o"
+      some(class) if class.contains("left_out") => "."
+      else => "?"
+    }
+  }
+
+  marks
+}
+
+pub fn rows(tab: BrowserTab, panel: Str) -> List<Text> {
+  tab.texts(css(".{panel} tbody td")).chunks(4).map(cells => cells.join(" | "))
+}
+
 // Picks from the menu of the chair with this label, such as "Greta: Yet to vote".
 pub fn mark(tab: BrowserTab, chair: Str, status: Str) {
   tab.click(chair)

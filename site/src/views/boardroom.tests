@@ -1,22 +1,7 @@
 import test_tabs { BrowserTab, css, open_tab }
-import ../secretary { headline, mark, shown_counts }
+import ../secretary { headline, mark, ring, shown_counts }
 
 with test_tabs
-
-// A ring, clockwise from the top: # is counted, o is only in the denominator and . is left out.
-fn ring(tab: BrowserTab, name: Str) -> Text {
-  var marks = ""
-  for number in 1..=tab.count(css("g.ring-{name} path")) {
-    marks += match tab.attribute(css("g.ring-{name} path:nth-child({number})"), "class") {
-      some(class) if class.contains("counted") => "#"
-      some(class) if class.contains("denominator_only") => "o"
-      some(class) if class.contains("left_out") => "."
-      else => "?"
-    }
-  }
-
-  marks
-}
 
 // The first board has 4 yes, 2 no, 3 waiting, 1 recused, 2 absent and 1 vacant, in that order.
 test "the rings show who is in each denominator, and follow the bylaws" {

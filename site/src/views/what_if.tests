@@ -1,12 +1,8 @@
-import test_tabs { BrowserTab, css, open_tab }
+import test_tabs { css, open_tab }
 import ../rules/counts { Counts }
-import ../secretary { enter_counts, headline, mark }
+import ../secretary { enter_counts, headline, mark, rows }
 
 with test_tabs
-
-fn rows(tab: BrowserTab, panel: Str) -> List<Text> {
-  tab.texts(css(".{panel} tbody td")).chunks(4).map(cells => cells.join(" | "))
-}
 
 test "each kind of departure has a row, and the page agrees when it happens" {
   tab = open_tab("/")

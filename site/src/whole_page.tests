@@ -1,0 +1,180 @@
+// No claim says what a view draws, so these tests open whole meetings and check what the page
+// shows against the slow clerk.
+import codec
+import json
+import test_tabs { BrowserTab, css, open_tab }
+import ./clerk { Ring, moved, possible }
+import ./rules/board { Board, Seat }
+import ./rules/bylaws { Bylaws, MajorityBase, MajorityRule, Outcome, QuorumRule }
+import ./rules/meeting { Meeting }
+import ./rules/samples { Few, SampleBylaws }
+import ./rules/tally { Status, Tally }
+import ./secretary { headline, reasons, ring, rows }
+
+with test_tabs
+
+type SomeSeats = List<Status> where it.size <= 8
+
+// The voters are there so that most of these meetings have a quorum.
+test "the page agrees with the clerk" (
+  rules: SampleBylaws,
+  others: SomeSeats,
+  yes: Few,
+  no: Few,
+  waiting: Few,
+) {
+  voters = List.filled(1 + yes, Status.yes)
+    + List.filled(no, Status.no)
+    + List.filled(waiting, Status.waiting)
+  check_page(rules.bylaws(), others + voters)
+}
+
+// Generated meetings seldom hang on the quorum, so each reading also gets one by hand.
+test "the page agrees with the clerk on each of its six readings" {
+  bylaws = Bylaws { quorum: QuorumRule { counts_abstainers: false } }
+  (votes, expected) = each(
+    (Tally { yes: 5, waiting: 1, absent: 3 }, "Carries"),
+    (Tally { yes: 1, no: 4, waiting: 1, recused_away: 1, absent: 2 }, "Fails"),
+    (Tally { yes: 3, waiting: 1, abstain: 2, absent: 3 }, "No quorum"),
+    (Tally { absent: 2, vacant: 1 }, "No quorum"),
+    (Tally { yes: 2, no: 2, waiting: 2, absent: 3, vacant: 1 }, "Still open"),
+    (Tally { yes: 3, waiting: 2, recused: 1, absent: 3 }, "Carries or void"),
+    (Tally { no: 4, waiting: 2, absent: 3 }, "Fails or void"),
+  )
+
+  seats = Status.all.flat_map(status => List.filled(votes.number(status), status))
+  expect wording(possible(bylaws, seats)).2 == expected
+  check_page(bylaws, seats)
+}
+
+fn check_page(bylaws: Bylaws, seats: [Status]) {
+  meeting = Meeting { board: Board { seats: seats.map(status => Seat { status }) }, bylaws }
+  tab = open_tab("/#{codec.base64_url(json.encode(meeting))}")
+
+  check_verdict(tab, bylaws, seats)
+  check_diagram(tab, bylaws, seats)
+  check_map(tab, bylaws, seats)
+  check_departures(tab, bylaws, seats)
+  check_arrivals(tab, bylaws, seats)
+  check_wordings(tab, bylaws, seats)
+}
+
+// The headline, the tag beside it, the badge in a table, and the color of all three.
+fn wording(outcomes: [Outcome]) -> (Str, Str, Str, Str) {
+  match outcomes {
+    [:carries] => ("The motion carries.", "Settled", "Carries", "carries")
+    [:defeated] => ("The motion fails.", "Settled", "Fails", "defeated")
+    [:void] => ("There is no quorum.", "No valid vote", "No quorum", "void")
+    [:carries, :void] => ("It hangs on the quorum.", "Not settled", "Carries or void", "open")
+    [:defeated, :void] => ("It can no longer carry.", "Not settled", "Fails or void", "open")
+    else => ("It could go either way.", "Not settled", "Still open", "open")
+  }
+}
+
+fn number(seats: [Status], status: Status) -> Int { seats.count(seat => seat == status) }
+
+fn check_verdict(tab: BrowserTab, bylaws: Bylaws, seats: [Status]) {
+  outcomes = possible(bylaws, seats)
+  (sentence, standing, _, tone) = wording(outcomes)
+  expect headline(tab) == "{sentence} {standing}" and tab.count(css(".answer.tone-{tone}")) == 1
+
+  is_finished = not seats.has(:waiting)
+  minutes = tab.texts(css(".minutes")).join("")
+  expect minutes.contains("The motion carried.") == (is_finished and outcomes == [:carries])
+  expect minutes.contains("The motion failed.") == (is_finished and outcomes == [:defeated])
+  expect minutes.contains("For want of a quorum") == (outcomes == [:void])
+}
+
+fn check_diagram(tab: BrowserTab, bylaws: Bylaws, seats: [Status]) {
+  for (name, it) in [
+    ("quorum", clerk.quorum(bylaws, seats)),
+    ("majority", clerk.majority(bylaws, seats)),
+  ] {
+    expect ring(tab, name) == it.marks
+    expect tab.texts(css(".ring-{name} .figures")) == ["{it.count} of {it.whole} needs {it.needed}"]
+    expect tab.count(css(".ring-{name} i")) == it.whole
+    expect tab.count(css(".ring-{name} .filled")) == it.count
+  }
+
+  for status in Status.all {
+    expect tab.count(css("button.status-{status.name}")) == number(seats, status)
+  }
+}
+
+fn check_map(tab: BrowserTab, bylaws: Bylaws, seats: [Status]) {
+  splits = clerk.endings(bylaws, seats)
+  expect tab.count(css(".tile")) == splits.size
+  for (yes, no, outcome) in splits {
+    abstain = number(seats, :waiting) - yes - no
+    title = "{yes} yes, {no} no, {abstain} abstaining: {wording([outcome]).2}"
+    expect tab.count(css(".tile.tone-{outcome.name}[aria-label='{title}']")) == 1
+  }
+}
+
+fn row(change: Str, bylaws: Bylaws, seats: [Status]) -> Text {
+  (quorum, majority) = (clerk.quorum(bylaws, seats), clerk.majority(bylaws, seats))
+  "{change} | {cell(quorum)} | {cell(majority)} | {wording(possible(bylaws, seats)).2}"
+}
+
+fn cell(it: Ring) -> Text { "{it.count} of {it.whole}, needs {it.needed}" }
+
+fn check_departures(tab: BrowserTab, bylaws: Bylaws, seats: [Status]) {
+  var expected = List<Text>(), one_voids = false
+  for (who, label) in [
+    (Status.yes, "A yes voter"),
+    (Status.no, "A no voter"),
+    (Status.abstain, "An abstainer"),
+    (Status.waiting, "Someone yet to vote"),
+    (Status.recused, "A recused member"),
+  ] {
+    if not seats.has(who) { continue }
+    left = moved(seats, 1, who, if who == :recused { :recused_away } else { :absent })
+    expected.push(row(label, bylaws, left))
+    if possible(bylaws, left) == [:void] and possible(bylaws, seats) != [:void] { one_voids = true }
+  }
+
+  if expected.is_empty() {
+    expect tab.is_visible("Nobody is in the room.")
+  } else {
+    expect rows(tab, "departures") == expected
+  }
+
+  expect reasons(tab)[2].starts_with("One departure would void it.") == one_voids
+  expect tab.is_visible(css(".urgent")) == one_voids
+}
+
+fn check_arrivals(tab: BrowserTab, bylaws: Bylaws, seats: [Status]) {
+  outcomes = possible(bylaws, seats)
+  shown = tab.texts(css(".arrivals"))
+  is_anyone_out = seats.has(:absent) or seats.has(:recused_away)
+  if not is_anyone_out or outcomes is not [:carries] | [:defeated] {
+    expect shown.is_empty()
+    return
+  }
+
+  var enough = List<Int>()
+  for voters in 0..=number(seats, :absent) {
+    for recused in 0..=number(seats, :recused_away) {
+      fuller = moved(moved(seats, voters, :absent, :waiting), recused, :recused_away, :recused)
+      if possible(bylaws, fuller) != outcomes { enough.push(voters + recused) }
+    }
+  }
+
+  match enough.min() {
+    some(fewest) => expect shown[0].starts_with("If {fewest} absent member")
+    none => expect shown == ["Late arrivals couldn’t change the result."]
+  }
+}
+
+fn check_wordings(tab: BrowserTab, bylaws: Bylaws, seats: [Status]) {
+  var expected = List<Text>()
+  if bylaws.majority.requirement.share is not none {
+    for base in MajorityBase.all {
+      yours = if base == bylaws.majority.base { " (yours)" } else { "" }
+      amended = Bylaws { ..bylaws, majority: MajorityRule { ..bylaws.majority, base } }
+      expected.push(row("The {base.label}{yours}", amended, seats))
+    }
+  }
+
+  expect rows(tab, "wordings") == expected
+}
