@@ -60,6 +60,37 @@ test "numbers that don't add up get no verdict, and can be taken back" {
   expect headline(tab) == "It could go either way. Not settled"
 }
 
+test "the last verdict's drawings are dimmed and out of reach until the numbers add up" {
+  tab = open_tab("/")
+  stale = css(".stale[inert] .boardroom, .stale[inert] .what-if")
+  expect tab.count(stale) == 0
+  enter(tab, "Yes", "8")
+  expect tab.count(stale) == 2
+  tab.click("New")
+  expect tab.count(stale) == 0 and shown_counts(tab) == "7 0 7 0 0 0 0 0"
+}
+
+test "each way in which the numbers can fail to add up is explained, with its own figures" {
+  (label, typed, reason) = each(
+    ("Vacancies", "14", "There are more vacancies (14) than seats (13)."),
+    ("Present", "13", "More members are present (13) than are in office (12)."),
+    ("Recused, in the room", "11", "More are recused in the room (11) than are present (10)."),
+    ("Recused and absent", "3", "More are recused and absent (3) than are out of the room (2)."),
+  )
+
+  tab = open_tab("/")
+  enter(tab, label, typed)
+  expect headline(tab) == "These numbers don’t add up." and tab.is_visible(reason)
+}
+
+test "the yes votes needed have a proviso only if abstentions could lower them" {
+  tab = open_tab("/")
+  enter_counts(tab, Counts { seats: 7, present: 7, yes: 3, no: 3 })
+  expect reasons(tab)[0] == "It has 3 yes votes, and needs 4."
+  enter_counts(tab, Counts { seats: 6, present: 6, yes: 3, no: 2 })
+  expect reasons(tab)[0] == "It has 3 yes votes, and needs 4 if the rest all vote."
+}
+
 test "text that isn't a count changes nothing" {
   tab = open_tab("/")
   for text in ["", "five", "-1", "61", "2.5"] {

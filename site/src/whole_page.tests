@@ -40,6 +40,7 @@ test "the page agrees with the clerk on each of its six readings" {
     (Tally { yes: 2, no: 2, waiting: 2, absent: 3, vacant: 1 }, "Still open"),
     (Tally { yes: 3, waiting: 2, recused: 1, absent: 3 }, "Carries or void"),
     (Tally { no: 4, waiting: 2, absent: 3 }, "Fails or void"),
+    (Tally { yes: 3, no: 2, abstain: 1, absent: 1 }, "Fails"),
   )
 
   seats = Status.all.flat_map(status => List.filled(votes.number(status), status))
@@ -51,7 +52,9 @@ fn check_page(bylaws: Bylaws, seats: [Status]) {
   meeting = Meeting { board: Board { seats: seats.map(status => Seat { status }) }, bylaws }
   tab = open_tab("/#{codec.base64_url(json.encode(meeting))}")
 
+  tab.resize(390, 800)  // The ticker shows only on a narrow screen.
   check_verdict(tab, bylaws, seats)
+  check_minutes(tab, bylaws, seats)
   check_diagram(tab, bylaws, seats)
   check_map(tab, bylaws, seats)
   check_departures(tab, bylaws, seats)
@@ -78,11 +81,25 @@ fn check_verdict(tab: BrowserTab, bylaws: Bylaws, seats: [Status]) {
   (sentence, standing, _, tone) = wording(outcomes)
   expect headline(tab) == "{sentence} {standing}" and tab.count(css(".answer.tone-{tone}")) == 1
 
-  is_finished = not seats.has(:waiting)
+  (yes, no) = (number(seats, :yes), number(seats, :no))
+  expect tab.texts(css(".ticker.tone-{tone}")) == ["{sentence} {yes}–{no}"]
+  expect tab.texts(css(".score strong")) == ["{yes}–{no}"]
+}
+
+fn check_minutes(tab: BrowserTab, bylaws: Bylaws, seats: [Status]) {
+  (outcomes, is_finished) = (possible(bylaws, seats), not seats.has(:waiting))
   minutes = tab.texts(css(".minutes")).join("")
   expect minutes.contains("The motion carried.") == (is_finished and outcomes == [:carries])
   expect minutes.contains("The motion failed.") == (is_finished and outcomes == [:defeated])
   expect minutes.contains("For want of a quorum") == (outcomes == [:void])
+
+  quorum = clerk.quorum(bylaws, seats)
+  expect minutes.contains(
+    "A quorum required {quorum.needed}, and {quorum.count} counted toward it."
+  )
+  if is_finished and outcomes != [:void] {
+    expect minutes.contains("with {clerk.majority(bylaws, seats).needed} required to carry.")
+  }
 }
 
 fn check_diagram(tab: BrowserTab, bylaws: Bylaws, seats: [Status]) {
@@ -107,7 +124,12 @@ fn check_map(tab: BrowserTab, bylaws: Bylaws, seats: [Status]) {
   for (yes, no, outcome) in splits {
     abstain = number(seats, :waiting) - yes - no
     title = "{yes} yes, {no} no, {abstain} abstaining: {wording([outcome]).2}"
-    expect tab.count(css(".tile.tone-{outcome.name}[aria-label='{title}']")) == 1
+    tile = ".tile.tone-{outcome.name}[aria-label='{title}']"
+    expect tab.count(css(tile)) == 1
+    if number(seats, :waiting) <= 6 {
+      expect tab.texts(css("{tile} span"))
+        == ["{number(seats, :yes) + yes}–{number(seats, :no) + no}"]
+    }
   }
 }
 

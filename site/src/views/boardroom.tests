@@ -18,6 +18,17 @@ test "the rings show who is in each denominator, and follow the bylaws" {
   expect tab.texts(css(".figures")) == ["9 of 12 needs 7", "4 of 11 needs 6"]
 }
 
+test "the quorum's ring is the outer one, and the key has a sample of each role" {
+  tab = open_tab("/")
+  expect tab.bounding_box(css("g.ring-quorum")).width
+    > tab.bounding_box(css("g.ring-majority")).width
+  expect tab.texts(css(".gauge h3")) == ["Quorum outer ring", "Yes votes inner ring"]
+  expect tab.texts(css(".legend li")) == ["Counts toward it", "Only in the denominator", "Left out"]
+  for index, role in ["counted", "denominator_only", "left_out"] {
+    expect tab.count(css(".legend li:nth-child({index + 1}) .{role}")) == 1
+  }
+}
+
 test "the gauges draw their figures, and show the working" {
   tab = open_tab("/")
   expect tab.count(css(".ring-quorum i")) == 12 and tab.count(css(".ring-quorum .filled")) == 10

@@ -9,6 +9,10 @@ test "each split of the remaining votes has a tile, with its final score and its
   tab.click("Abstainers count toward it")
   enter_counts(tab, Counts { seats: 9, present: 6, yes: 2, no: 2 })
   expect tab.texts(css(".tile")) == ["∅ 2–2", "✕ 2–3", "✕ 2–4", "✓ 3–2", "✕ 3–3", "✓ 4–2"]
+  expect tab.has_text(
+    css(".what-if"),
+    "Each tile is something that the 2 members yet to vote could do.",
+  )
   expect tab.texts(css(".totals li"))
     == ["✓ Carries in 2 of 6", "✕ Fails in 3 of 6", "∅ No quorum in 1 of 6"]
 }

@@ -14,6 +14,10 @@ test "each kind of departure has a row, and the page agrees when it happens" {
     "A recused member | 9 of 12, needs 7 | 5 of 9, needs 5 | Carries",
   ]
 
+  expect tab.texts(css(".departures th")) == ["Who leaves", "Quorum", "Yes votes", "Result"]
+  expect tab.texts(css(".departures .tone-open")) == ["Still open"]
+  expect tab.count(css(".departures .tone-carries")) == 3
+
   mark(tab, "Amara: Yes", "Absent")
   expect headline(tab) == "It could go either way. Not settled"
 }

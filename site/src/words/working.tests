@@ -7,6 +7,8 @@ test "the working shows the exact share, and which part of the rule decided" {
     == "Out of the seats. 2/3 of 10 is 6⅔, and at least that takes 7."
   expect explain(Requirement { share: two_thirds, minimum: 8 }, 10, "seats")
     == "Out of the seats. 2/3 of 10 is 6⅔, but the bylaws allow no fewer than 8."
+  expect explain(Requirement { share: two_thirds, minimum: 7 }, 10, "seats")
+    == "Out of the seats. 2/3 of 10 is 6⅔, and at least that takes 7."
   expect explain(Requirement { share: none, minimum: 4 }, 10, "seats")
     == "The bylaws fix the number at 4."
 }
