@@ -1,6 +1,9 @@
 // What page tests do and read, in the secretary's terms.
+import json
 import test_tabs { BrowserTab, css, role }
 import ./rules/counts { Counts, Field }
+import ./examples
+import ./rules/meeting { Meeting }
 
 pub fn enter(tab: BrowserTab, label: Str, text: Str) {
   tab.type(role(:field, label), text)
@@ -44,4 +47,10 @@ pub fn rows(tab: BrowserTab, panel: Str) -> List<Text> {
 pub fn mark(tab: BrowserTab, chair: Str, status: Str) {
   tab.click(chair)
   tab.click(css("[role=menuitemradio] span", text: status))
+}
+
+// Nothing is saved until the first change.
+pub fn saved_meeting(tab: BrowserTab) -> Meeting {
+  text = tab.stored(:unsent, "meeting") else return examples.close_vote
+  json.try_decode<Meeting>(text) else panic("the saved meeting is damaged")
 }

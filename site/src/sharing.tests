@@ -47,3 +47,22 @@ test "a link can't bring in a fraction that the form would refuse" {
   expect decode(codec.base64_url(honest.replace(`"denominator":2`, `"denominator":0`))) is none
   expect decode(codec.base64_url(honest.replace(`"numerator":1`, `"numerator":3`))) is none
 }
+
+test "a link can't bring in a minimum of nobody, or a share that nobody could reach" {
+  honest = json.encode(examples.close_vote)
+  (right, forged) = each((`"minimum":1`, `"minimum":0`), (`"numerator":1`, `"numerator":2`))
+  expect honest.contains(right) and decode(codec.base64_url(honest.replace(right, forged))) is none
+}
+
+test "a link's board has from 1 to 60 seats" {
+  size = each(0, 1, 60, 61)
+  seats = List.filled(size, `{"name":"","status":"yes"}`).join(",")
+  meeting = decode(codec.base64_url(`{"board":{"seats":[` + seats + `]}}`))
+  expect meeting?.board.seats.size == (if size is 1 | 60 { some(size) } else { none })
+}
+
+test "a link to the meeting that's already open asks nothing" {
+  address = shared_address()
+  tab = open_tab(address, browser: "sender")
+  expect shown_counts(tab) == "13 1 10 1 0 5 2 0" and not tab.is_visible("Keep mine")
+}

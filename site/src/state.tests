@@ -26,6 +26,10 @@ test "undo takes back one change at a time, starting with numbers that don't add
   expect shown_counts(tab) == "13 1 10 1 0 4 2 0" and tab.is_disabled("Undo")
   tab.click("Redo")
   expect headline(tab) == "The motion carries. Settled"
+  tab.press("ctrl+z")
+  expect shown_counts(tab) == "13 1 10 1 0 4 2 0"
+  tab.press("ctrl+shift+z")
+  expect shown_counts(tab) == "13 1 10 1 0 5 2 0"
 }
 
 test "two tabs share the meeting, and neither can undo the other's work" {

@@ -53,6 +53,16 @@ test "a vote is recorded at its own chair, and the counts follow" {
   expect headline(tab) == "The motion carries. Settled"
 }
 
+test "each key in a chair's menu records what README.md says it does" {
+  (key, status) = each(("y", "Yes"), ("n", "No"), ("a", "Abstained"), ("r", "Recused"))
+  tab = open_tab("/")
+  tab.click("Greta: Yet to vote")
+  expect tab.count(css("[aria-checked=true]")) == 1
+  expect tab.has_text(css("[aria-checked=true]"), "Yet to vote")
+  tab.press(key)
+  expect tab.is_visible("Greta: {status}")
+}
+
 test "each chair is colored by its status, and is nearest to its own segment" {
   tab = open_tab("/")
   expect tab.attribute(css("button.status-recused"), "aria-label") == "Jonas: Recused"

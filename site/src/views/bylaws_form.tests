@@ -1,6 +1,10 @@
-import test_tabs { open_tab, role }
+import json
+import test_tabs { BrowserTab, css, open_tab, role }
+import ../rules/bylaws { Bylaws }
 import ../rules/counts { Counts }
-import ../secretary { enter, enter_counts, headline, reasons }
+import ../rules/meeting { Meeting }
+import ../rules/threshold { Requirement, Threshold }
+import ../secretary { enter, enter_counts, headline, reasons, saved_meeting }
 
 with test_tabs
 
@@ -97,4 +101,108 @@ test "where abstainers don't count, a result isn't settled while they could void
   expect headline(tab) == "It can no longer carry. Not settled"
   expect reasons(tab)[1]
     == "It fails if the quorum holds. 2 more abstentions would break the quorum."
+}
+
+// Every setting differs from its default, so a control that resets another one is noticed.
+const unusual = Bylaws {
+  quorum: QuorumRule {
+    requirement: Requirement {
+      share: Threshold { comparison: :at_least, numerator: 2, denominator: 5 },
+      minimum: 3,
+    },
+    base: :seats,
+    recused: :left_out,
+    counts_abstainers: false,
+  },
+  majority: MajorityRule {
+    requirement: Requirement {
+      share: Threshold { comparison: :at_least, numerator: 3, denominator: 5 },
+      minimum: 4,
+    },
+    base: :in_office,
+    keeps_recused: true,
+  },
+}
+
+fn open_unusual() -> BrowserTab {
+  tab = open_tab("/")
+  tab.store(:unsent, "meeting", json.encode(Meeting { ..saved_meeting(tab), bylaws: unusual }))
+  tab.reload()
+  tab
+}
+
+test "the form shows the bylaws that are in force" {
+  tab = open_unusual()
+  expect tab.texts(css(".bylaws [aria-pressed=true]")) == ["at least", "at least"]
+  expect tab.texts(css(".bylaws option:checked")) == [
+    "of the seats, filled or vacant",
+    "The recused are left out altogether",
+    "of the members in office",
+  ]
+  expect tab.value("Quorum: fraction") == "2/5" and tab.value("Majority: fraction") == "3/5"
+  expect tab.value("Quorum: never fewer than") == "3"
+    and tab.value("Majority: never fewer than") == "4"
+  expect not tab.is_checked("Abstainers count toward it")
+    and tab.is_checked("That includes the recused")
+}
+
+test "each choice and checkbox changes its own setting, and no other" {
+  tab = open_unusual()
+  var expected = unusual
+  match each(0..5) {
+    0 => {
+      tab.type("Quorum: share of", "of the members in office")
+      expected.quorum.base = :in_office
+    }
+    1 => {
+      tab.type("Quorum: recused members", "The recused count as absent")
+      expected.quorum.recused = :not_counted
+    }
+    2 => {
+      tab.click("Abstainers count toward it")
+      expected.quorum.counts_abstainers = true
+    }
+    3 => {
+      tab.type("Majority: share of", "of the seats, filled or vacant")
+      expected.majority.base = :seats
+    }
+    else => {
+      tab.click("That includes the recused")
+      expected.majority.keeps_recused = false
+    }
+  }
+
+  expect saved_meeting(tab).bylaws == expected
+}
+
+test "each control of a threshold changes its own part, and no other" {
+  subject = each("Quorum", "Majority")
+  tab = open_unusual()
+  var expected = unusual
+  for control in ["more than", "a number", "at least", "2/3", "never fewer than: one fewer"] {
+    first = if subject == "Quorum" {
+      unusual.quorum.requirement
+    } else {
+      unusual.majority.requirement
+    }
+
+    share = first.share else panic("both have a share")
+    two_thirds = Threshold { comparison: :at_least, numerator: 2, denominator: 3 }
+    changed = match control {
+      "more than" => Requirement { ..first, share: Threshold { ..share, comparison: :more_than } }
+      "a number" => Requirement { ..first, share: none }
+      "at least" => first
+      "2/3" => Requirement { ..first, share: two_thirds }
+      else => Requirement { share: two_thirds, minimum: first.minimum - 1 }
+    }
+
+    tab.click("{subject}: {control}")
+    if subject == "Quorum" {
+      expected.quorum.requirement = changed
+    } else {
+      expected.majority.requirement = changed
+    }
+
+    expect saved_meeting(tab).bylaws == expected
+  }
 }
