@@ -3,6 +3,7 @@
 
 Run it from the project's top. With arguments, it plants only the slips whose titles contain one.
 """
+import functools
 import shutil
 import subprocess
 import sys
@@ -27,6 +28,47 @@ SLIPS = [
      "=> icons.x", "=> icons.check", "views/chair.tests"),
     ("the map's no axis is numbered downward", "views/endings_map.stet",
      "{waiting + 1 - number}", "{number + 1}", "views/endings_map.tests"),
+
+    # These would have left the first claims true.
+    ("two headlines are swapped", "words/verdict.stet",
+     "can_fail => :fragile\n    none if not prospects.can_carry => :lost",
+     "can_fail => :lost\n    none if not prospects.can_carry => :fragile", PROVE),
+    ("a no becomes a yes when an abstainer leaves", "rules/door.stet",
+     ":abstain => Tally { ..tally,",
+     ":abstain => Tally { ..tally, yes: tally.yes + tally.no, no: 0,", PROVE),
+    ("a recused member's departure isn't listed", "rules/door.stet",
+     "if not can_leave(tally, who) {", "if who == :recused or not can_leave(tally, who) {", PROVE),
+    ("the minutes carry a motion without a quorum", "words/minutes.stet",
+     "if not quorum.is_met() {", "if not quorum.is_met() and tally.no > 0 {", PROVE),
+    ("a departure's risk to the result is overlooked", "words/verdict.stet",
+     "afterward.any(it => it.settled() != called)",
+     "afterward.all(it => it.settled() != called)", PROVE),
+    ("the recused never come in late", "rules/door.stet",
+     "min(total, tally.recused_away)", "0", PROVE),
+    ("the recused aren't called in for a quorum", "rules/door.stet",
+     "with_arrivals(tally, tally.absent, tally.recused_away)",
+     "with_arrivals(tally, tally.absent, 0)", PROVE),
+    ("the map leaves out the endings with no abstention", "rules/forecast.stet",
+     "    for no in 0..=tally.waiting - yes {\n", "    for no in 0..tally.waiting - yes {\n", PROVE),
+    ("a percentage loses its decimal", "words/fraction.stet",
+     "if tenths % 10 == 0 {", "if tenths % 10 < 5 {", PROVE),
+
+    # These got past every test in a second round.
+    ("the ticker's headline is stuck", "views/answer.stet",
+     '"{@reading.headline} "', '"It could go either way. "', "whole_page.tests"),
+    ("the ticker has one color", "views/answer.stet",
+     "ticker tone-{@reading.tone}", "ticker tone-carries", "whole_page.tests"),
+    ("every badge has one color", "views/what_if.stet",
+     "tone-{row.reading.tone}", "tone-carries", "views/what_if.tests"),
+    ("the keys N and A are swapped", "views/chair.stet",
+     '"N"\n  :abstain => "A"', '"A"\n  :abstain => "N"', "views/boardroom.tests"),
+    ("a stale drawing isn't dimmed", "app.stet",
+     "class.stale={@is_stale}", "class.stale={false}", "app.tests"),
+    ("a stale drawing can be clicked", "app.stet",
+     "inert={@is_stale}", "inert={false}", "app.tests"),
+    ("Clear votes skips the chairs", "state.stet",
+     "  change(it => it.board.clear_votes())\n", "", "app.tests"),
+    ("redo has the wrong keys", "app.stet", "mod+shift+z", "mod+shift+y", "state.tests"),
 ]
 
 
@@ -35,12 +77,17 @@ def run(check, folder):
     return subprocess.run(["stet", *arguments], cwd=folder, capture_output=True).returncode
 
 
+@functools.cache
+def passes_unchanged(check, folder):
+    return run(check, folder) == 0
+
+
 def plant(folder, file, right, slip, check):
     path = folder / "site/src" / file
     source = path.read_text()
     if source.count(right) != 1:
         return "NOT PLANTED, since the code has changed"
-    if run(check, folder) != 0:
+    if not passes_unchanged(check, folder):
         return "NOT PLANTED, since the check fails without it"
 
     path.write_text(source.replace(right, slip))

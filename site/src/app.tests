@@ -142,6 +142,14 @@ test "clearing the votes leaves each member's absence or recusal where it was" {
   }
 }
 
+test "the votes are cleared even if the numbers still don't add up" {
+  tab = open_tab("/")
+  enter(tab, "Present", "13")
+  tab.click("Clear votes")
+  tab.click("Go back to the last ones that did")
+  expect shown_counts(tab) == "13 1 10 1 0 0 0 0"
+}
+
 test "a name is kept however the dialog closes, and typing it is one step to undo" {
   tab = open_tab("/")
   tab.click("Names")
