@@ -16,7 +16,6 @@ pub fn Board.tally(self) -> Tally {
 
   claim result.seats() == @seats.size
 
-  proof every_seat_is_counted_once(@seats)
   Tally {
     yes: @number(:yes),
     no: @number(:no),
@@ -27,10 +26,6 @@ pub fn Board.tally(self) -> Tally {
     absent: @number(:absent),
     vacant: @number(:vacant),
   }
-}
-
-proof fn every_seat_is_counted_once(seats: [Seat]) {
-  claim Status.all.sum(status => seats.count(seat => seat.status == status)) == seats.size
 }
 
 // Makes the board match a tally by changing as few seats as it can, so that the others keep their

@@ -139,8 +139,6 @@ pub fn endings(bylaws: Bylaws, tally: Tally) -> List<Ending> {
 
   var found = List<Ending>()
   for yes in 0..=tally.waiting {
-    invariant lists_splits_before(found, tally.waiting, yes, 0)
-
     for no in 0..=tally.waiting - yes {
       invariant lists_splits_before(found, tally.waiting, yes, no)
 

@@ -90,13 +90,8 @@ pub proof fn a_decimal_percentage_is_taken_as_typed(
   claim parse(comparison, text) returns share
     and share.numerator * 1000 == tenths * share.denominator
 
-  prove text.trim() == text
   prove text.strip_suffix("%") is some(number) and number.trim() == number
-  prove zero_padded(tenths % 10, 1) == signed_decimal(tenths % 10)
   prove text.strip_suffix("%") is some(number) and number.bytes == fixed_point_text(tenths, 1)
-  prove text.strip_suffix("%") is some(number)
-    and Percent.read(number) is some(read)
-    and read.units == tenths
 }
 
 fn parse_terms(text: Str) -> (Term, Term)? {

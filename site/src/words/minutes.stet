@@ -44,7 +44,6 @@ proof fn only_a_win_ends_as_carried(paragraph: [u8], bylaws: Bylaws, tally: Tall
   // Of the four endings, only "carried." has an r five places from its end.
   spec words = last_words(bylaws, tally)
   prove paragraph[paragraph.size - 5] == words[words.size - 5]
-  prove if paragraph.ends_with("The motion carried.") { paragraph[paragraph.size - 5] == 'r' }
 }
 
 fn attendance(tally: Tally) -> Text {

@@ -5,8 +5,7 @@ import ../rules/bylaws { Bylaws }
 import ../rules/counts { Mismatch }
 import ../rules/door { can_leave, departures, has_quorum_if_all_come, one_departure_voids, without }
 import ../rules/forecast {
-  Forecast, abstentions_to_void, forecast, no_ending_is_missed, no_to_block,
-  nothing_carries_without_a_quorum, yes_to_carry,
+  Forecast, abstentions_to_void, forecast, no_ending_is_missed, no_to_block, yes_to_carry,
 }
 import ../rules/tally { Status, Tally }
 import ../rules/threshold { Count }
@@ -61,7 +60,6 @@ pub proof fn no_ending_belies_the_headline(bylaws: Bylaws, tally: Tally, yes: Co
   claim if headline == "It can no longer carry." { outcome != :carries }
 
   no_ending_is_missed(bylaws, tally, yes, no)
-  nothing_carries_without_a_quorum(bylaws, tally)
 }
 
 pub fn members(count: Int) -> Text { count.with_noun("member", "members") }
