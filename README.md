@@ -31,7 +31,8 @@ The brief gives three:
 Where the brief is silent, the page decides as follows. Check these against your bylaws.
 
 - The remaining members are those in the room who may vote and haven't. Whether late arrivals could
-  reopen a settled result is said separately.
+  reopen a settled result is said separately. That includes a recused member, who can't vote but
+  may raise the number of yes votes needed.
 - A member who leaves before the vote closes takes their vote with them.
 - Failing and lacking a quorum are different results, so a vote that could end either way isn't
   settled.
@@ -40,39 +41,87 @@ Where the brief is silent, the page decides as follows. Check these against your
 - Those yet to vote count toward the quorum and are in both denominators. Once they abstain, the
   bylaws decide.
 - Counts that don't add up get no verdict, and none is adjusted to fit the others.
-- A percentage is taken as written, so 66.7% is more than 2/3.
+- A percentage is taken as written, so 66.7% is more than 2/3. Nothing is more than all, so
+  pressing "more than" on a share of 100% goes back to 1/2.
 - A board has 1 to 60 seats, each with one vote. There are no proxies or casting votes.
 
 ## What's proved
 
 These hold for every board and every bylaw that the page accepts. The claims are in
-`site/src/rules/`, and on `reading` in `site/src/words/verdict.stet`. They are about calls that
-return: that none hangs or panics is only tested.
+`site/src/rules/` and `site/src/words/`. Each proof stops at the value or the sentence that's handed
+to a view. That the page then shows it is only tested.
 
+**Thresholds**
+
+- A typed share that's accepted is exactly the fraction or percentage that was typed. Every share
+  that a vote could reach is accepted when it's written plainly, as in 2/3, 60% or 66.7%, with terms
+  up to 1000. That spaces and spare zeros are accepted too is only tested.
 - The number needed is the smallest that meets the exact fraction and the bylaw's minimum. A tie is
   at least half, and never more than half.
-- Each count and denominator includes just the groups that the settings name.
+- Each count and denominator includes just the groups that the settings name, and the seats that are
+  marked for each ring add up to them.
+
+**The verdict**
+
 - A finished vote carries exactly when it has a quorum and enough yes votes. Nothing carries with no
   yes vote, and under "more than half" the yeses outnumber the noes.
 - The outcomes that are called possible are exactly those that some split of the remaining members
   leads to. So no split can change a result that's called settled.
+- Each of the six headlines, with its tag and its badge, is chosen for just the outcomes that it
+  describes. "There is no quorum" is chosen exactly when there's none, and those yet to vote "can't
+  change that" only when the result is settled.
 - The yes votes that would make it certain, the no votes that would rule it out and the abstentions
-  that would break the quorum are each the fewest that would do so alone.
-- The check for whether one departure would void the vote says yes exactly when there's a quorum
-  that someone in the room could end by leaving.
+  that would break the quorum are each the fewest that would do so alone. The sentences that give
+  those numbers are only tested.
+- The list of endings behind the map has every split once, with its outcome.
+- The minutes end with "The motion carried" or "The motion failed" when everyone has voted or
+  abstained and that's the verdict, and with the want of a quorum when there's none. They never end
+  as carried without a quorum and enough yes votes. Their figures are only tested.
+
+**Leaving and arriving**
+
+- A departure moves one member out of the room, and changes nobody else's vote. It never creates a
+  quorum.
+- The departures have one row for each kind of member in the room, with the verdict that would
+  follow. The rows' labels and figures are only tested.
+- The sentence about a departure is the first of these that's true: one would void the vote, one
+  could with abstentions, one could change a settled result, or the quorum has so many to spare.
+- Without a quorum, the number to call in is the fewest that would make one. It's said that it would
+  fall short exactly when no set of arrivals would do.
+- The late arrivals that could reopen a settled result are the fewest who could, recused or not. It's
+  said that they "couldn't change the result" only if no set of them could. The sentence that gives
+  their number is only tested.
+
+**The counts**
+
 - Counts that add up give a table with exactly those counts, and every table's counts are accepted.
+- Setting one count leaves the others alone. Clearing a table's votes keeps its names, attendance and
+  recusals.
+
+Nothing in `rules/` or `words/` can panic when it's called as it requires, and reseating the table
+always ends. That nothing else hangs or panics is only tested.
+
+## What's checked as it runs
+
+A link or a saved meeting is refused unless its board has 1 to 60 seats and its thresholds are ones
+that the form would accept. The types' `where` clauses check that as it's read.
 
 ## What's only tested
 
-All that's drawn or put into words: the sentences, the rings and gauges, the map of endings, the two
-tables and the minutes. So are late arrivals, reading a typed fraction, which chairs a typed count
-changes, saving, undo, links and the layout on a phone.
+All that's drawn: the rings, gauges, chairs, map, tables, ticker and the layout on a phone. So are the
+working under each gauge, the table of other wordings, the sentences not named above, which setting
+each control changes, which chairs a typed count changes, saving, undo and links.
+
+`whole_page.tests` opens generated meetings, and compares what the page shows with a slow clerk that
+shares no function with the rules. `slow/plant_slips.py` plants known slips in a copy of the project,
+and fails unless a test or a proof catches each one.
 
 ## Working on it
 
     stet run --watch                  # serves it locally
     stet prove --thorough
     stet test --thorough --scripts    # a few tests need Chromium
+    slow/plant_slips.py               # takes some minutes, so the gate doesn't run it
     stet release                      # writes the site to site/dist
 
 In `site/src/`, `rules/` has the arithmetic, `words/` turns it into sentences, `state.stet` holds
