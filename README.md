@@ -88,15 +88,15 @@ to a view. That the page then shows it is only tested.
   could with abstentions, one could change a settled result, or the quorum has so many to spare.
 - Without a quorum, the number to call in is the fewest that would make one. It's said that it would
   fall short exactly when no set of arrivals would do.
-- The late arrivals that could reopen a settled result are the fewest who could, recused or not. It's
-  said that they "couldn't change the result" only if no set of them could. The sentence that gives
-  their number is only tested.
+- The late arrivals that could reopen a settled result are the fewest who could, recused or not.
+  It's said that they "couldn't change the result" only if no set of them could. The sentence that
+  gives their number is only tested.
 
 **The counts**
 
 - Counts that add up give a table with exactly those counts, and every table's counts are accepted.
-- Setting one count leaves the others alone. Clearing a table's votes keeps its names, attendance and
-  recusals.
+- Setting one count leaves the others alone. Clearing a table's votes keeps its names, attendance
+  and recusals.
 
 Nothing in `rules/` or `words/` can panic when it's called as it requires, and reseating the table
 always ends. That nothing else hangs or panics is only tested.
@@ -108,13 +108,13 @@ that the form would accept. The types' `where` clauses check that as it's read.
 
 ## What's only tested
 
-All that's drawn: the rings, gauges, chairs, map, tables, ticker and the layout on a phone. So are the
-working under each gauge, the table of other wordings, the sentences not named above, which setting
-each control changes, which chairs a typed count changes, saving, undo and links.
+All that's drawn: the rings, gauges, chairs, map, tables, ticker and the layout on a phone. So are
+the working under each gauge, the table of other wordings, the sentences not named above, which
+setting each control changes, which chairs a typed count changes, saving, undo and links.
 
 `whole_page.tests` opens generated meetings, and compares what the page shows with a slow clerk that
-shares no function with the rules. `slow/plant_slips.py` plants known slips in a copy of the project,
-and fails unless a test or a proof catches each one.
+shares no function with the rules. `slow/plant_slips.py` plants known slips in a copy of the
+project, and fails unless a test or a proof catches each one.
 
 ## Working on it
 
