@@ -69,13 +69,29 @@ test "a typed share is kept exactly, whichever comparison is pressed" {
   expect reasons(tab)[0] == "It has 4 yes votes, and needs 6 if the rest all vote."
   tab.click("Majority: more than")
   expect tab.value("Majority: fraction") == "666/1000"
-
-  // Nothing is more than all, so the form shows the usual majority in its place.
   tab.click("Majority: at least")
   enter(tab, "Majority: fraction", "100%")
   expect reasons(tab)[0] == "It has 4 yes votes, and needs 9 if the rest all vote."
+}
+
+test "asking for more than all doesn't turn unanimity into a simple majority" {
+  tab = open_tab("/")
+  enter_counts(tab, Counts { seats: 7, present: 7, yes: 4, no: 3 })
+  tab.click("Majority: at least")
+  enter(tab, "Majority: fraction", "100%")
   tab.click("Majority: more than")
-  expect tab.value("Majority: fraction") == "1/2"
+  expect headline(tab) == "The motion fails. Settled"
+  expect tab.texts(role(:alert))
+    == ["No vote could reach more than all. The rule in force is at least 100/100."]
+}
+
+test "a refused share is still explained once a comparison has been pressed" {
+  tab = open_tab("/")
+  tab.type("Majority: fraction", "66.67%")
+  tab.click("Majority: at least")
+  expect tab.texts(role(:alert)) == [
+    "Write a fraction such as 2/3, or a percentage such as 60%. The rule in force is at least 1/2.",
+  ]
 }
 
 test "a fraction that makes no sense is explained, and the old one stands" {
