@@ -3,7 +3,7 @@ import test_tabs { BrowserTab, css, open_tab, role }
 import ../rules/bylaws { Bylaws }
 import ../rules/counts { Counts }
 import ../rules/meeting { Meeting }
-import ../rules/threshold { Requirement, Threshold }
+import ../rules/threshold { Comparison, Requirement, Threshold }
 import ../secretary { enter, enter_counts, headline, reasons, saved_meeting }
 
 with test_tabs
@@ -220,5 +220,60 @@ test "each control of a threshold changes its own part, and no other" {
     }
 
     expect saved_meeting(tab).bylaws == expected
+  }
+}
+
+// What she might type. A `fraction` is how the form writes it, or "" if it isn't a share.
+table Typed     | text: Str | fraction: Str | is_all: Bool {
+  two_fifths    | "2/5"     | "2/5"         | false
+  sixty_percent | "60%"     | "60/100"      | false
+  everyone      | "100%"    | "100/100"     | true
+  all_three     | "3/3"     | "3/3"         | true
+  too_precise   | "66.67%"  | ""            | false
+  too_large     | "3/2"     | ""            | false
+}
+
+type Request = compare(Comparison) | write(Typed) | fix_number
+type Requests = List<Request> where it.size <= 8
+
+test "the threshold in force is the one that she asked for, or the form says otherwise" (
+  is_quorum: Bool,
+  first: Typed,
+  requests: Requests,
+) {
+  subject = if is_quorum { "Quorum" } else { "Majority" }
+  tab = open_unusual()
+  var comparison = Comparison.at_least, is_all = false, is_fixed = false, is_refused = false
+  var fraction = if is_quorum { "2/5" } else { "3/5" }
+
+  for request in [Request.write(first)] + requests {
+    match request {
+      :compare(wanted) => {
+        tab.click("{subject}: {wanted.label}")
+        is_fixed = false
+        if wanted == :more_than and is_all { is_refused = true } else { comparison = wanted }
+      }
+      :write(typed) => {
+        if is_fixed { continue }
+        enter(tab, "{subject}: fraction", typed.text)
+        is_refused = typed.fraction == "" or (typed.is_all and comparison == :more_than)
+        if not is_refused { (fraction, is_all) = (typed.fraction, typed.is_all) }
+      }
+      :fix_number => {
+        tab.click("{subject}: a number")
+        (is_fixed, is_refused) = (true, false)
+      }
+    }
+
+    saved = saved_meeting(tab).bylaws
+    share = if is_quorum {
+      saved.quorum.requirement.share
+    } else {
+      saved.majority.requirement.share
+    }
+
+    expect share.map(it => (it.comparison, "{it.numerator}/{it.denominator}"))
+      == if is_fixed { none } else { some((comparison, fraction)) }
+    expect tab.count(role(:alert)) == Int(is_refused)
   }
 }
