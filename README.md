@@ -41,8 +41,8 @@ Where the brief is silent, the page decides as follows. Check these against your
 - Those yet to vote count toward the quorum and are in both denominators. Once they abstain, the
   bylaws decide.
 - Counts that don't add up get no verdict, and none is adjusted to fit the others.
-- A percentage is taken as written, so 66.7% is more than 2/3. Nothing is more than all, so
-  pressing "more than" on a share of 100% goes back to 1/2.
+- A percentage is taken as written, so 66.7% is more than 2/3. A share that can't be read, or is
+  more than all, is refused, and the form says which rule is in force instead.
 - A board has 1 to 60 seats, each with one vote. There are no proxies or casting votes.
 
 ## What's proved

@@ -1,9 +1,14 @@
 // What page tests do and read, in the secretary's terms.
+import codec
 import json
-import test_tabs { BrowserTab, css, role }
+import test_tabs { BrowserTab, css, open_tab, role }
 import ./rules/counts { Counts, Field }
 import ./examples
 import ./rules/meeting { Meeting }
+
+pub fn link_to(meeting: Meeting) -> Text { "/#{codec.base64_url(json.encode(meeting))}" }
+
+pub fn open_meeting(meeting: Meeting) -> BrowserTab { open_tab(link_to(meeting)) }
 
 pub fn enter(tab: BrowserTab, label: Str, text: Str) {
   tab.type(role(:field, label), text)

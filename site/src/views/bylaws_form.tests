@@ -1,10 +1,11 @@
 import json
 import test_tabs { BrowserTab, css, open_tab, role }
+import ../rules/board { Board, Seat }
 import ../rules/bylaws { Bylaws }
 import ../rules/counts { Counts }
 import ../rules/meeting { Meeting }
 import ../rules/threshold { Comparison, Requirement, Threshold }
-import ../secretary { enter, enter_counts, headline, reasons, saved_meeting }
+import ../secretary { enter, enter_counts, headline, open_meeting, reasons, saved_meeting }
 
 with test_tabs
 
@@ -97,9 +98,15 @@ test "a refused share is still explained once a comparison has been pressed" {
 test "a fraction that makes no sense is explained, and the old one stands" {
   tab = open_tab("/")
   enter(tab, "Majority: fraction", "1/1")
-  expect tab.is_visible("No vote could reach that share. It’s still 1/2.")
+  expect tab.is_visible("No vote could reach more than all. The rule in force is more than 1/2.")
   expect tab.value("Majority: fraction") == "1/2"
   tab.click("Majority: 2/3")
+  expect tab.count(role(:alert)) == 0
+
+  // Typing the fraction that stands is no change to the browser, but it ends the complaint.
+  enter(tab, "Majority: fraction", "3/2")
+  expect tab.count(role(:alert)) == 1
+  enter(tab, "Majority: fraction", "2/3")
   expect tab.count(role(:alert)) == 0
 }
 
@@ -242,7 +249,7 @@ test "the threshold in force is the one that she asked for, or the form says oth
   requests: Requests,
 ) {
   subject = if is_quorum { "Quorum" } else { "Majority" }
-  tab = open_unusual()
+  tab = open_meeting(Meeting { board: Board { seats: [Seat { status: :yes }] }, bylaws: unusual })
   var comparison = Comparison.at_least, is_all = false, is_fixed = false, is_refused = false
   var fraction = if is_quorum { "2/5" } else { "3/5" }
 

@@ -1,4 +1,4 @@
-import ../rules/threshold { Comparison, Minimum, Requirement, Threshold }
+import ../rules/threshold { Comparison, Minimum, Requirement }
 import ../words/fraction { Problem }
 import ./stepper { Stepper }
 
@@ -12,17 +12,29 @@ pub view RequirementForm(
   on.set: Requirement,
 ) {
   // Trying a fixed number and coming back shouldn't lose the fraction.
-  var set_aside = "1/2"
-  live written = requirement.share.map(fraction.write) else @set_aside
+  var set_aside = threshold.more_than_half
+  live standing = requirement.share else @set_aside
 
-  fn compare_by(comparison: Comparison) {
-    // Nothing is more than all, so that falls back on the usual majority.
-    share = fraction.parse(comparison, @written) catch _ { threshold.more_than_half }
+  // A complaint is shown for as long as the fraction that was kept in its place stands.
+  var refused: (Text, Problem)? = none
+
+  fn ask_for(comparison: Comparison, text: Str) {
+    share = fraction.parse(comparison, text) catch problem {
+      @refused = (fraction.write(@standing), problem)
+      @standing
+    }
+
     on.set(Requirement { ..requirement, share })
   }
 
+  fn use_fraction(text: Str) {
+    @refused = none
+    ask_for(@standing.comparison, text)
+  }
+
   fn use_fixed_number() {
-    @set_aside = @written
+    @refused = none
+    @set_aside = @standing
     on.set(Requirement { ..requirement, share: none })
   }
 
@@ -31,7 +43,7 @@ pub view RequirementForm(
       <button
         aria-label="{subject}: {comparison.label}"
         aria-pressed={requirement.share?.comparison == comparison}
-        on.click={compare_by(comparison)}
+        on.click={ask_for(comparison, fraction.write(@standing))}
       >
         {comparison.label}
       </button>
@@ -45,11 +57,13 @@ pub view RequirementForm(
     </button>
   </div>
   if requirement.share is some(share) {
-    <FractionField
-      subject={subject}
-      share={share}
-      on.set={on.set(Requirement { ..requirement, share: value })}
-    />
+    written = fraction.write(share)
+    <FractionField subject={subject} written={written} on.type={@refused = none} on.ask={use_fraction(value)}/>
+    if @refused is some((kept, problem)) and kept == written {
+      <p class="hint problem" role="alert">
+        "{problem.message} The rule in force is {share.comparison.label} {written}."
+      </p>
+    }
     children()
   }
   <Stepper
@@ -63,34 +77,18 @@ pub view RequirementForm(
   />
 }
 
-view FractionField(subject: Str, share: Threshold, on.set: Threshold) {
-  // A complaint is shown only while the share that it was about stands.
-  var refused: (Threshold, Problem)? = none
-
-  fn set(text: Str) {
-    @refused = none
-    typed = fraction.parse(share.comparison, text) catch problem {
-      @refused = (share, problem)
-      return
-    }
-
-    on.set(typed)
-  }
-
-  <div class="fractions">
-    <input aria-label="{subject}: fraction" value={fraction.write(share)} on.change={set(value)}/>
+view FractionField(subject: Str, written: Text, on.type, on.ask: Text) {
+  <div class="fractions" on.input={on.type()}>
+    <input aria-label="{subject}: fraction" value={written} on.change={on.ask(value)}/>
     for common in common_fractions {
       <button
         class="ghost"
         aria-label="{subject}: {common}"
-        aria-pressed={fraction.write(share) == common}
-        on.click={set(common)}
+        aria-pressed={written == common}
+        on.click={on.ask(common)}
       >
         {common}
       </button>
     }
   </div>
-  if @refused is some((kept, problem)) and kept == share {
-    <p class="hint problem" role="alert">"{problem.message} It’s still {fraction.write(share)}."</p>
-  }
 }

@@ -5,7 +5,7 @@ import ../rules/threshold { Comparison, Term, Threshold }
 
 pub table Problem | message: Str {
   unreadable      | "Write a fraction such as 2/3, or a percentage such as 60%."
-  unreachable     | "No vote could reach that share."
+  unreachable     | "No vote could reach more than all."
 }
 
 type Percent = Decimal(1)
