@@ -90,3 +90,12 @@ test "the same votes are decided under each wording" {
     "The seats, filled or vacant | 10 of 12, needs 7 | 4 of 12, needs 7 | Fails",
   ]
 }
+
+test "a wording that leaves out the recused says so" {
+  tab = open_tab("/")
+  enter_counts(tab, Counts { seats: 12, present: 12, recused: 1, yes: 6, no: 5 })
+
+  // Six of the twelve members in office wouldn't be a majority.
+  expect rows(tab, "wordings")[2]
+    == "The members in office, less 1 recused | 12 of 12, needs 7 | 6 of 11, needs 6 | Carries"
+}
