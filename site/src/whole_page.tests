@@ -1,15 +1,13 @@
 // No claim says what a view draws, so these tests open whole meetings and check what the page
 // shows against the slow clerk.
-import codec
-import json
-import test_tabs { BrowserTab, css, open_tab }
+import test_tabs { BrowserTab, css }
 import ./clerk { Ring, moved, possible }
 import ./rules/board { Board, Seat }
 import ./rules/bylaws { Bylaws, MajorityBase, MajorityRule, Outcome, QuorumRule }
 import ./rules/meeting { Meeting }
 import ./rules/samples { Few, SampleBylaws }
 import ./rules/tally { Status, Tally }
-import ./secretary { headline, reasons, ring, rows }
+import ./secretary { headline, open_meeting, reasons, ring, rows }
 
 with test_tabs
 
@@ -50,7 +48,7 @@ test "the page agrees with the clerk on each of its six readings" {
 
 fn check_page(bylaws: Bylaws, seats: [Status]) {
   meeting = Meeting { board: Board { seats: seats.map(status => Seat { status }) }, bylaws }
-  tab = open_tab("/#{codec.base64_url(json.encode(meeting))}")
+  tab = open_meeting(meeting)
 
   tab.resize(390, 800)  // The ticker shows only on a narrow screen.
   check_verdict(tab, bylaws, seats)
@@ -188,13 +186,27 @@ fn check_arrivals(tab: BrowserTab, bylaws: Bylaws, seats: [Status]) {
   }
 }
 
+// How many a reader would take each wording to mean.
+fn head_count(base: MajorityBase, seats: [Status]) -> Int {
+  seats.count(seat => match base {
+    :cast => seat is :yes | :no | :waiting
+    :present => seat is not :absent | :recused_away | :vacant
+    :in_office => seat != :vacant
+    :seats => true
+  })
+}
+
 fn check_wordings(tab: BrowserTab, bylaws: Bylaws, seats: [Status]) {
   var expected = List<Text>()
   if bylaws.majority.requirement.share is not none {
     for base in MajorityBase.all {
       yours = if base == bylaws.majority.base { " (yours)" } else { "" }
       amended = Bylaws { ..bylaws, majority: MajorityRule { ..bylaws.majority, base } }
-      expected.push(row("The {base.label}{yours}", amended, seats))
+
+      // The label has to account for everyone in its group who isn't in the denominator.
+      missing = head_count(base, seats) - clerk.majority(amended, seats).whole
+      less = if missing == 0 { "" } else { ", less {missing} recused" }
+      expected.push(row("The {base.label}{less}{yours}", amended, seats))
     }
   }
 
