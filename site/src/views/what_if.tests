@@ -85,9 +85,9 @@ test "the same votes are decided under each wording" {
   tab.click("Abstained: one more")
   expect rows(tab, "wordings") == [
     "The votes cast (yours) | 10 of 12, needs 7 | 4 of 8, needs 5 | Still open",
-    "The members present | 10 of 12, needs 7 | 4 of 9, needs 5 | Still open",
-    "The members in office | 10 of 12, needs 7 | 4 of 11, needs 6 | Still open",
-    "The seats, filled or vacant | 10 of 12, needs 7 | 4 of 12, needs 7 | Fails",
+    "The members present, less 1 recused | 10 of 12, needs 7 | 4 of 9, needs 5 | Still open",
+    "The members in office, less 1 recused | 10 of 12, needs 7 | 4 of 11, needs 6 | Still open",
+    "The seats, filled or vacant, less 1 recused | 10 of 12, needs 7 | 4 of 12, needs 7 | Fails",
   ]
 }
 

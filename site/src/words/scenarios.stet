@@ -8,6 +8,7 @@ import ../rules/forecast { forecast }
 import ../rules/tally { Status, Tally }
 import ../rules/threshold { Count }
 import ./verdict { Reading, reading }
+import ./working { majority_group }
 
 pub data Scenario { change: Text, quorum: Text, majority: Text, reading: Reading }
 pub Scenario is fields.Fields
@@ -48,7 +49,7 @@ pub fn under_each_base(bylaws: Bylaws, tally: Tally) -> List<Scenario> {
   MajorityBase.all.map(base => {
     yours = if base == bylaws.majority.base { " (yours)" } else { "" }
     amended = Bylaws { ..bylaws, majority: MajorityRule { ..bylaws.majority, base } }
-    scenario("The {base.label}{yours}", amended, tally)
+    scenario("The {majority_group(amended.majority, tally)}{yours}", amended, tally)
   })
 }
 

@@ -13,10 +13,14 @@ pub fn of_quorum(rule: QuorumRule, tally: Tally) -> Text {
 }
 
 pub fn of_majority(rule: MajorityRule, tally: Tally) -> Text {
-  whole = rule.measure(tally).denominator
-  with_recused = MajorityRule { ..rule, keeps_recused: true }.measure(tally).denominator
   to_come = if rule.base == :cast and tally.waiting > 0 { " or still to come" } else { "" }
-  explain(rule.requirement, whole, rule.base.label + to_come + less_recused(with_recused - whole))
+  explain(rule.requirement, rule.measure(tally).denominator, majority_group(rule, tally) + to_come)
+}
+
+// Who a majority is out of, such as "members present, less 1 recused".
+pub fn majority_group(rule: MajorityRule, tally: Tally) -> Text {
+  with_recused = MajorityRule { ..rule, keeps_recused: true }.measure(tally).denominator
+  rule.base.label + less_recused(with_recused - rule.measure(tally).denominator)
 }
 
 fn less_recused(count: Int) -> Text {
