@@ -124,6 +124,15 @@ test "a new meeting starts empty, and Undo brings back the old one" {
   expect shown_counts(tab) == "13 1 10 1 0 4 2 0"
 }
 
+test "looking at an example doesn't cost her the meeting that she saved" {
+  tab = open_tab("/")
+  tab.type("Motion", "Hire an auditor")
+  tab.click("Examples")
+  tab.click("Exactly half")
+  tab.reload()
+  expect tab.value("Motion") == "Hire an auditor"
+}
+
 test "clearing the votes keeps the attendance that was just typed, even if it didn't add up" {
   tab = open_tab("/")
   enter(tab, "Present", "5")
