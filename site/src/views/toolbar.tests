@@ -1,0 +1,67 @@
+import test_tabs { BrowserTab, css, open_tab, role }
+import ../secretary { enter, link_to, mark, saved_meeting, shown_counts }
+
+with test_tabs
+
+type Work = motion | name | vote | bylaw | unfinished_count
+type Opener = new_button | example | link
+
+fn do_work(tab: BrowserTab, work: Work) {
+  match work {
+    :motion => tab.type("Motion", "Hire an auditor")
+    :name => {
+      tab.click("Names")
+      tab.type("Seat 2", "Zoë")
+      tab.click("Done")
+    }
+    :vote => mark(tab, "Hiro: Yet to vote", "No")
+    :bylaw => tab.click("Quorum: 2/3")
+    :unfinished_count => enter(tab, "Seats", "9")
+  }
+}
+
+// Returns the meeting that was asked for.
+fn ask_for_another(tab: BrowserTab, opener: Opener) -> Meeting {
+  match opener {
+    :new_button => {
+      tab.click("New")
+      examples.blank
+    }
+    :example => {
+      tab.click("Examples")
+      tab.click(examples.all[1].title)
+      examples.all[1].meeting
+    }
+    :link => {
+      shared = Meeting { ..examples.blank, motion: "Adjourn" }
+      tab.visit(link_to(shared))
+      shared
+    }
+  }
+}
+
+test "whatever she has entered is replaced only once she agrees" {
+  (work, opener) = (each(Work.all), each(Opener.all))
+  tab = open_tab("/")
+  do_work(tab, work)
+  hers = (saved_meeting(tab), shown_counts(tab))
+
+  _ = ask_for_another(tab, opener)
+  expect saved_meeting(tab) == hers.0
+  tab.click("Keep mine")
+  expect (saved_meeting(tab), shown_counts(tab)) == hers
+
+  other = ask_for_another(tab, opener)
+  tab.click("Open it")
+  expect saved_meeting(tab) == other
+  tab.click("Undo")
+  expect saved_meeting(tab) == hers.0
+}
+
+test "a meeting that she hasn't touched is replaced without a question" {
+  (first, second) = (each(Opener.new_button, Opener.example), each(Opener.all))
+  tab = open_tab("/")
+  _ = ask_for_another(tab, first)
+  other = ask_for_another(tab, second)
+  expect saved_meeting(tab) == other and not tab.is_visible("Keep mine")
+}
