@@ -16,8 +16,9 @@ been tried only in Chromium.
 
 The table's outer ring shows who is in the quorum's denominator, and its inner ring the majority's.
 Below it are every way the vote could end, each kind of departure, the same vote under other
-wordings, and a paragraph for the minutes. The meeting is saved in the browser, changes can be
-undone, and a link carries a copy of it to someone else.
+wordings, and a paragraph for the minutes. One meeting is saved in the browser, changes can be
+undone, and a link carries a copy of it to someone else. New, an example and a link each ask before
+they replace anything that you entered.
 
 ## Its rules
 

@@ -67,6 +67,7 @@ test "the last verdict's drawings are dimmed and out of reach until the numbers 
   enter(tab, "Yes", "8")
   expect tab.count(stale) == 2
   tab.click("New")
+  tab.click("Open it")
   expect tab.count(stale) == 0 and shown_counts(tab) == "7 0 7 0 0 0 0 0"
 }
 

@@ -72,3 +72,8 @@ pub const all: List<Example> = [
 ]
 
 pub const blank = Meeting { board: Board { seats: List.filled(7, Seat { status: :waiting }) } }
+
+// Whether the toolbar could bring this meeting back exactly as it is.
+pub fn is_untouched(meeting: Meeting) -> Bool {
+  meeting == blank or all.any(example => example.meeting == meeting)
+}

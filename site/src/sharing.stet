@@ -5,7 +5,6 @@ import json
 import router
 import widgets/dialog
 import widgets/toasts
-import ./examples
 import ./rules/meeting { Meeting }
 import ./state
 
@@ -42,8 +41,7 @@ pub view IncomingLink() {
       return forget_link()
     }
 
-    is_anything_lost = state.meeting != examples.close_vote and state.meeting != shared
-    if is_anything_lost { @offered = shared } else { open(shared) }
+    if state.would_lose_work(shared) { @offered = shared } else { open(shared) }
   }
 
   if @offered is some(offered) {

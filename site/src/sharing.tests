@@ -1,4 +1,5 @@
 import test_tabs { open_tab }
+import ./examples
 import ./secretary { reasons, shown_counts }
 
 with test_tabs
@@ -26,7 +27,9 @@ test "a link opens the same vote elsewhere, and a reload keeps what's added" {
 
 test "a link asks before it replaces someone's own meeting" {
   address = shared_address()
-  open_tab("/").click("New")
+  own = open_tab("/")
+  own.click("New")
+  own.type("Motion", "Hire an auditor")
   tab = open_tab(address)
   tab.click("Keep mine")
   expect shown_counts(tab) == "7 0 7 0 0 0 0 0"

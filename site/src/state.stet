@@ -94,6 +94,11 @@ pub fn clear_votes() {
   set_counts(Counts { ..@typed_counts, yes: 0, no: 0, abstain: 0 })
 }
 
+// Undo doesn't outlast the tab, so she has to be asked before `open` when this is true.
+pub fn would_lose_work(other: Meeting) -> Bool {
+  @unfinished is not none or (@meeting != other and not examples.is_untouched(@meeting))
+}
+
 pub fn open(other: Meeting) {
   change(it => it = other)
   @unfinished = none

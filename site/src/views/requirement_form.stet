@@ -58,7 +58,12 @@ pub view RequirementForm(
   </div>
   if requirement.share is some(share) {
     written = fraction.write(share)
-    <FractionField subject={subject} written={written} on.type={@refused = none} on.ask={use_fraction(value)}/>
+    <FractionField
+      subject={subject}
+      written={written}
+      on.type={@refused = none}
+      on.ask={use_fraction(value)}
+    />
     if @refused is some((kept, problem)) and kept == written {
       <p class="hint problem" role="alert">
         "{problem.message} The rule in force is {share.comparison.label} {written}."

@@ -1,11 +1,25 @@
 import icons { Icon }
+import widgets/dialog
 import widgets/menus
 import widgets/toasts
 import ../examples
 import ../rules/meeting { Meeting }
 import ../state
 
-fn open(other: Meeting) {
+action open(other: Meeting) {
+  skip if running
+
+  if state.would_lose_work(other) {
+    is_wanted = await dialog.confirm(
+      "Open another meeting?",
+      detail: "It will replace the names, bylaws and votes that are saved in this browser.",
+      accept: "Open it",
+      decline: "Keep mine",
+    )
+
+    if not is_wanted { return }
+  }
+
   if other != state.meeting { toasts.show("Undo brings back the meeting that you had.") }
   state.open(other)
 }
