@@ -160,6 +160,13 @@ test "the votes are cleared even if the numbers still don't add up" {
   expect shown_counts(tab) == "13 1 10 1 0 0 0 0"
 }
 
+test "doing away with a vacant seat, from the top of the form down, loses no member" {
+  tab = open_tab("/")
+  enter(tab, "Seats", "12")
+  enter(tab, "Vacancies", "0")
+  expect tab.is_visible("Kavya: Absent") and tab.is_visible("Luis: Absent")
+}
+
 test "a name is kept however the dialog closes, and typing it is one step to undo" {
   tab = open_tab("/")
   tab.click("Names")
