@@ -35,8 +35,17 @@ pub fn Board.rearrange(edit self, target: Tally) {
   claim @tally() == target
   claim terminates
 
+  // Unless the board shrinks, every name stays in its chair.
+  claim if target.seats() >= old @seats.size {
+    every i, was in old @seats { @seats[i].name == was.name }
+  }
+
   loop {
     decreases distance(@tally(), target)
+    invariant if target.seats() >= old @seats.size {
+      old @seats.size <= @seats.size <= target.seats()
+        and every i, was in old @seats { @seats[i].name == was.name }
+    }
 
     spec before = @tally()
     spare = Status.all.first_where(status => @number(status) > target.number(status))

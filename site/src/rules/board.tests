@@ -33,3 +33,30 @@ test "rearranging keeps every seat that it can" (start: SampleTally, goal: Sampl
   shared = Status.all.sum(status => min(first.number(status), second.number(status)))
   expect board.seats.count(seat => before.has(seat)) == shared
 }
+
+data SampleSeat { status: Status, is_named: Bool }
+type SampleSeats = List<SampleSeat> where 1 <= it.size <= 12
+
+test "a name is lost only if no nameless chair could have gone instead" (
+  start: SampleSeats,
+  kept: [Status?; 12],
+) {
+  var before = List<Seat>(), goal = List<Seat>()
+  for index, seat in start {
+    before.push(Seat { name: if seat.is_named { "{index}" } else { "" }, status: seat.status })
+    if kept[index] is some(status) { goal.push(Seat { status }) }
+  }
+
+  if goal.is_empty() { return }
+  var board = Board { seats: before }
+  board.rearrange(Board { seats: goal }.tally())
+
+  names = board.seats.map(seat => seat.name).filter(name => name != "")
+  lost = before.filter(seat => seat.name != "" and not names.has(seat.name))
+  expect names == before.filter(seat => seat.name != "" and not lost.has(seat)).map(it => it.name)
+  expect lost.size <= before.size - goal.size
+  for seat in lost {
+    expect not board.seats.has(Seat { status: seat.status })
+    expect not board.seats.has(Seat { status: :vacant })
+  }
+}
