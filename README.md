@@ -42,6 +42,8 @@ Where the brief is silent, the page decides as follows. Check these against your
 - Those yet to vote count toward the quorum and are in both denominators. Once they abstain, the
   bylaws decide.
 - Counts that don't add up get no verdict, and none is adjusted to fit the others.
+- A typed count picks chairs by their order, and not by who voted. When the board shrinks, a nameless
+  chair goes first, and a name may wait on a vacant chair until the vacancies are lowered.
 - A percentage is taken as written, so 66.7% is more than 2/3. A share that can't be read, or is
   more than all, is refused, and the form says which rule is in force instead.
 - A board has 1 to 60 seats, each with one vote. There are no proxies or casting votes.

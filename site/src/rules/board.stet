@@ -53,7 +53,7 @@ pub fn Board.rearrange(edit self, target: Tally) {
 
     match (spare, lacking) {
       (some(from), some(to)) => @seats[@next_to_change(from)].status = to
-      (some(from), none) => _ = @seats.remove(@next_to_change(from))
+      (some(from), none) => @drop_seat(from)
       (none, some(to)) => @seats.push(Seat { status: to })
       (none, none) => return
     }
@@ -86,6 +86,27 @@ proof fn a_step_comes_closer(
   }
 
   claim 0 <= distance(after, target) < distance(before, target)
+}
+
+// Leaves one seat fewer with this status, and keeps every name if a nameless chair can go instead.
+fn Board.drop_seat(edit self, status: Status) {
+  proved require @number(status) > 0 and @seats.size > 1
+  claim @seats.size == old @seats.size - 1
+  claim every other: Status { @number(other) == old @number(other) - Int(other == status) }
+
+  if @last_nameless(status) is some(index) {
+    _ = @seats.remove(index)
+  } else if @last_nameless(:vacant) is some(index) {
+    // The name waits on a vacant chair, since the vacancies are often the next count to be lowered.
+    @seats[@next_to_change(status)].status = :vacant
+    _ = @seats.remove(index)
+  } else {
+    _ = @seats.remove(@next_to_change(status))
+  }
+}
+
+fn Board.last_nameless(self, status: Status) -> Int? {
+  @seats.find_last_where(seat => seat.status == status and seat.name.is_blank())
 }
 
 // Votes fill the table clockwise, and are taken back from the far end.
