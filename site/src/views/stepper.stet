@@ -1,10 +1,12 @@
 import icons { Icon }
+import widgets/toasts
 import ../rules/threshold { Count, max_seats }
 
 // A number to type, or to step up and down. A `caption` is shown in place of a long label.
 pub view Stepper(label: Str, caption: Str? = none, count: Count, least: Count = 0, on.set: Count) {
   fn set(number: Int) {
-    if Count.of(number) is some(valid) and valid >= least { on.set(valid) }
+    if Count.of(number) is some(valid) and valid >= least { return on.set(valid) }
+    toasts.show("“{label}” takes a whole number from {least} to {max_seats}.", kind: :error)
   }
 
   <div class="stepper">
@@ -18,7 +20,8 @@ pub view Stepper(label: Str, caption: Str? = none, count: Count, least: Count = 
       >
         <Icon name={icons.minus}/>
       </button>
-      <input inputmode="numeric" aria-label={label} value={count} on.change={set(value)}/>
+      // As an Int, a number that's out of range reaches `set`, which can say why it's refused.
+      <input inputmode="numeric" aria-label={label} value={Int(count)} on.change={set(value)}/>
       <button
         class="plain"
         aria-label="{label}: one more"
