@@ -51,3 +51,18 @@ test "the calculator works when storage is damaged or full" {
   tab.click("No: one more")
   expect shown_counts(tab) == "13 1 10 1 0 5 3 0"
 }
+
+test "she's told when her saved meeting can't be read, until she starts on another" {
+  warning = "The meeting that was saved in this browser couldn’t be read, so this is an example."
+  tab = open_tab("/")
+  tab.click("Yes: one more")
+  expect not tab.is_visible(warning)
+
+  whole = tab.stored(:unsent, "meeting") else panic("nothing was saved")
+  damaged = each(whole.first_bytes(200), whole.replace(`"minimum":1`, `"minimum":0`))
+  tab.store(:unsent, "meeting", damaged)
+  tab.reload()
+  expect tab.is_visible(warning) and shown_counts(tab) == "13 1 10 1 0 4 2 0"
+  tab.click("New")
+  expect not tab.is_visible(warning)
+}
