@@ -35,6 +35,11 @@ view Page() {
   <div class="page" on.keydown={press(event)}>
     <Masthead/>
     <main>
+      if state.is_save_unreadable {
+        <p class="alert warning" role="alert">
+          "The meeting that was saved in this browser couldn’t be read, so this is an example."
+        </p>
+      }
       <div class="workspace">
         <div class="stage">
           <Answer/>

@@ -21,6 +21,7 @@ live saved =
   storage.slot("meeting", examples.close_vote, area: :unsent, on.outside_change: follow_other_tab())
 
 pub live meeting = @saved.value
+pub live is_save_unreadable = @saved.is_unreadable
 pub live bylaws = @meeting.bylaws
 pub live tally = @meeting.board.tally()
 pub live typed_counts = @unfinished else Counts.from_tally(@tally)
