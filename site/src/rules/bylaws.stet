@@ -143,8 +143,9 @@ pub fn Bylaws.outcome(self, tally: Tally) -> Outcome {
   if @majority.measure(tally).is_met() { :carries } else { :defeated }
 }
 
-// Under "more than half", a motion never carries on a tie or a minority, whoever is counted.
+// Under "more than half", or any larger share, a motion never carries on a tie or a minority,
+// whoever is counted. That's any share that one of two wouldn't meet, so it includes 50/100.
 pub proof fn more_than_half_outvotes_the_noes(bylaws: Bylaws, tally: Tally) {
-  require bylaws.majority.requirement.share == threshold.more_than_half
+  require bylaws.majority.requirement.share is some(share) and not share.is_met(1, 2)
   claim if bylaws.outcome(tally) == :carries { tally.yes > tally.no }
 }
