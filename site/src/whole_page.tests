@@ -52,6 +52,7 @@ fn check_page(bylaws: Bylaws, seats: [Status]) {
 
   tab.resize(390, 800)  // The ticker shows only on a narrow screen.
   check_verdict(tab, bylaws, seats)
+  check_reasons(tab, bylaws, seats)
   check_minutes(tab, bylaws, seats)
   check_diagram(tab, bylaws, seats)
   check_map(tab, bylaws, seats)
@@ -84,6 +85,55 @@ fn check_verdict(tab: BrowserTab, bylaws: Bylaws, seats: [Status]) {
   expect tab.texts(css(".score strong")) == ["{yes}–{no}"]
 }
 
+fn check_reasons(tab: BrowserTab, bylaws: Bylaws, seats: [Status]) {
+  (quorum, outcomes) = (clerk.quorum(bylaws, seats), possible(bylaws, seats))
+  [position, remaining, _] = reasons(tab) else { panic("there are three reasons") }
+  if outcomes == [:void] {
+    expect figures(position) == [quorum.needed, quorum.count]
+    return
+  }
+
+  needed = clerk.majority(bylaws, seats).needed
+  silent = moved(seats, number(seats, :waiting), :waiting, :abstain)
+  expect figures(position) == [number(seats, :yes), needed]
+  expect position.contains("if the rest all vote")
+    == (clerk.majority(bylaws, silent).needed < needed)
+  if outcomes.size == 1 { return }
+
+  yes = fewest(bylaws, seats, :yes, left => left == [:carries])
+  no = fewest(bylaws, seats, :no, left => not left.has(:carries))
+  abstain = fewest(bylaws, seats, :abstain, left => left == [:void])
+  expect figure_before(remaining, "more yes") == yes
+  expect figure_before(remaining, "more no") == (if no == 0 { none } else { no })
+  expect figure_before(remaining, "more abstention") == abstain
+  expect remaining.contains("It fails if the quorum holds.") == (no == 0)
+  expect remaining.contains("Voting no can’t stop it.") == (no is none)
+}
+
+// The fewest of those yet to vote who would have to do this, to leave outcomes that pass the test.
+fn fewest(
+  bylaws: Bylaws,
+  seats: [Status],
+  choice: Status,
+  is_enough: fn([Outcome]) -> Bool,
+) -> Int? {
+  for count in 0..=number(seats, :waiting) {
+    if is_enough(possible(bylaws, moved(seats, count, :waiting, choice))) { return count }
+  }
+
+  none
+}
+
+// The numbers in a text, in order.
+fn figures(text: Str) -> List<Int> {
+  text.replace(",", "").replace(".", "").words().list().filter_map(word => word.to_int())
+}
+
+fn figure_before(text: Str, words: Str) -> Int? {
+  (before, some(_)) = text.cut_text(words) else return none
+  figures(before).last()
+}
+
 fn check_minutes(tab: BrowserTab, bylaws: Bylaws, seats: [Status]) {
   (outcomes, is_finished) = (possible(bylaws, seats), not seats.has(:waiting))
   minutes = tab.texts(css(".minutes")).join("")
@@ -95,6 +145,18 @@ fn check_minutes(tab: BrowserTab, bylaws: Bylaws, seats: [Status]) {
   expect minutes.contains(
     "A quorum required {quorum.needed}, and {quorum.count} counted toward it."
   )
+  (recused, recused_away) = (number(seats, :recused), number(seats, :recused_away))
+  var expected: List<Int> = [head_count(:present, seats), head_count(:in_office, seats)]
+  if recused + recused_away > 0 { expected += [recused + recused_away, recused] }
+  expected += [quorum.needed, quorum.count]
+  if outcomes != [:void] {
+    expected += [number(seats, :yes), number(seats, :no), number(seats, :abstain)]
+    expected.push(
+      if is_finished { clerk.majority(bylaws, seats).needed } else { number(seats, :waiting) }
+    )
+  }
+
+  expect figures(minutes) == expected
   if is_finished and outcomes != [:void] {
     expect minutes.contains("with {clerk.majority(bylaws, seats).needed} required to carry.")
   }
@@ -181,7 +243,7 @@ fn check_arrivals(tab: BrowserTab, bylaws: Bylaws, seats: [Status]) {
   }
 
   match enough.min() {
-    some(fewest) => expect shown[0].starts_with("If {fewest} absent member")
+    some(least) => expect shown[0].starts_with("If {least} absent member")
     none => expect shown == ["Late arrivals couldn’t change the result."]
   }
 }
