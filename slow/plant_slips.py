@@ -69,6 +69,15 @@ SLIPS = [
     ("Clear votes skips the chairs", "state.stet",
      "  change(it => it.board.clear_votes())\n", "", "app.tests"),
     ("redo has the wrong keys", "app.stet", "mod+shift+z", "mod+shift+y", "state.tests"),
+
+    # The claims and tests permitted these until a review.
+    ("too many abstentions are said to break the quorum", "words/verdict.stet",
+     "{abstain.with_noun(", "{max(abstain, tally.waiting).with_noun(", "whole_page.tests"),
+    ("a refused share becomes a simple majority", "views/requirement_form.stet",
+     "problem)\n      @standing", "problem)\n      threshold.more_than_half",
+     "views/bylaws_form.tests"),
+    ("a typed count wipes the name of the chair that it changes", "rules/board.stet",
+     "@next_to_change(from)].status = to", "@next_to_change(from)] = Seat { status: to }", PROVE),
 ]
 
 
