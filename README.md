@@ -7,6 +7,26 @@ remaining votes could do, and whether one departure would void it.
 It runs in the browser, with no server. It's written in Stet, whose pages are experimental, and has
 been tried only in Chromium.
 
+## Open questions for the owner
+
+The brief doesn't settle these. Each says what the page does today, and then the alternative.
+
+1. **Are the absent among the "remaining members"?** Today they aren't. So the headline can read
+   "Settled" while a latecomer could reopen the vote, and the sentence that says so is further down
+   the page. It could be moved into the answer, or "Settled" withheld until no arrival matters.
+2. **Does a vote stand once its voter has left?** Today it leaves with them. Under bylaws that keep
+   it, the table of departures shows the wrong score. That could be a setting.
+3. **Should a typed count put votes beside people's names?** Today it does, in the order of the
+   chairs, and lowering a count can take back a vote that was recorded at a chair. The totals are
+   right, but a link can show someone with a vote that wasn't theirs. Typed votes could be kept
+   apart from the names.
+4. **Should a count take effect while it's being typed?** Today it waits for Enter, or for the focus
+   to move, and until then the verdict is for the old number. That includes Ctrl+Z inside a field.
+   Taking each key would flash the verdict for 1 on the way to 12.
+5. **Should "a number" and "Never fewer than" be one setting?** Today they are. So a fixed number
+   starts at the floor, usually 1, and stays as the floor when a fraction is chosen again. They
+   could be separate.
+
 ## Using it
 
 1. Press **New**, or start from one of the **Examples**.
@@ -41,11 +61,13 @@ Where the brief is silent, the page decides as follows. Check these against your
   carry under "at least half" of the votes cast.
 - Those yet to vote count toward the quorum and are in both denominators. Once they abstain, the
   bylaws decide.
-- Counts that don't add up get no verdict, and none is adjusted to fit the others.
-- A typed count picks chairs by their order, and not by who voted. When the board shrinks, a nameless
-  chair goes first, and a name may wait on a vacant chair until the vacancies are lowered.
+- Counts that don't add up get no verdict, and none is adjusted to fit the others. They aren't
+  saved, and Undo takes them back before any other change.
+- A typed count picks chairs by their order, and not by who voted. When the board shrinks, a
+  nameless chair goes first, and a name may wait on a vacant chair until the vacancies are lowered.
 - A percentage is taken as written, so 66.7% is more than 2/3. A share that can't be read, or is
   more than all, is refused, and the form says which rule is in force instead.
+- A fraction that's set aside for a fixed number is remembered until the page is reloaded.
 - A board has 1 to 60 seats, each with one vote. There are no proxies or casting votes.
 
 ## What's proved
@@ -67,7 +89,7 @@ to a view. That the page then shows it is only tested.
 **The verdict**
 
 - A finished vote carries exactly when it has a quorum and enough yes votes. Nothing carries with no
-  yes vote, and under "more than half" the yeses outnumber the noes.
+  yes vote, and under "more than half", or any larger share, the yeses outnumber the noes.
 - The outcomes that are called possible are exactly those that some split of the remaining members
   leads to. So no split can change a result that's called settled.
 - Each of the six headlines, with its tag and its badge, is chosen for just the outcomes that it
@@ -100,6 +122,8 @@ to a view. That the page then shows it is only tested.
 - Counts that add up give a table with exactly those counts, and every table's counts are accepted.
 - Setting one count leaves the others alone. Clearing a table's votes keeps its names, attendance
   and recusals.
+- Unless the board shrinks, a typed count leaves every name in its chair. Which names go when it
+  does shrink is only tested.
 
 Nothing in `rules/` or `words/` can panic when it's called as it requires, and reseating the table
 always ends. That nothing else hangs or panics is only tested.
@@ -107,13 +131,15 @@ always ends. That nothing else hangs or panics is only tested.
 ## What's checked as it runs
 
 A link or a saved meeting is refused unless its board has 1 to 60 seats and its thresholds are ones
-that the form would accept. The types' `where` clauses check that as it's read.
+that the form would accept. The types' `where` clauses check that as it's read, and the page says
+when it has refused one.
 
 ## What's only tested
 
 All that's drawn: the rings, gauges, chairs, map, tables, ticker and the layout on a phone. So are
 the working under each gauge, the table of other wordings, the sentences not named above, which
-setting each control changes, which chairs a typed count changes, saving, undo and links.
+setting each control changes, which chairs a typed count changes, saving, undo, links and asking
+before a meeting is replaced.
 
 `whole_page.tests` opens generated meetings, and compares what the page shows with a slow clerk that
 shares no function with the rules. `slow/plant_slips.py` plants known slips in a copy of the

@@ -55,7 +55,7 @@ view Page() {
     <footer class="hint">
       "“Settled” means that nothing the members yet to vote could do, by voting or abstaining, would change the result. "
       "There are no proxies or casting votes here, and your bylaws have the last word. "
-      "What you enter is saved in this browser."
+      "What you enter is saved in this browser, apart from counts that don’t add up."
     </footer>
     <Ticker/>
     <IncomingLink/>

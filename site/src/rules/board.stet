@@ -28,8 +28,8 @@ pub fn Board.tally(self) -> Tally {
   }
 }
 
-// Makes the board match a tally by changing as few seats as it can, so that the others keep their
-// names and their votes.
+// Makes the board match a tally by changing few seats, so that the others keep their names and
+// their votes.
 pub fn Board.rearrange(edit self, target: Tally) {
   require target.seats() >= 1
   claim @tally() == target
