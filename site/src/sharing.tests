@@ -1,6 +1,6 @@
 import test_tabs { open_tab }
 import ./examples
-import ./secretary { reasons, shown_counts }
+import ./secretary { headline, reasons, shown_counts }
 
 with test_tabs
 
@@ -68,4 +68,41 @@ test "a link to the meeting that's already open asks nothing" {
   address = shared_address()
   tab = open_tab(address, browser: "sender")
   expect shown_counts(tab) == "13 1 10 1 0 5 2 0" and not tab.is_visible("Keep mine")
+}
+
+// A 2–1 vote, as the first version of the page wrote it. Its bylaws' requirements are left to fill.
+const first_format = `{"motion":"Adjourn","board":{"seats":[{"name":"Ada","status":"yes"},`
+  + `{"name":"Ben","status":"yes"},{"name":"Cy","status":"no"},{"name":"","status":"absent"}]},`
+  + `"bylaws":{"quorum":{"requirement":QUORUM,"base":"in_office","recused":"counted",`
+  + `"counts_abstainers":true},"majority":{"requirement":MAJORITY,"base":"cast",`
+  + `"keeps_recused":false}}}`
+
+fn first_requirement(is_fixed: Bool, minimum: Int) -> Text {
+  share = if is_fixed { "null" } else { `{"comparison":"more_than","numerator":1,"denominator":2}` }
+  `{"share":` + share + `,"minimum":` + "{minimum}}"
+}
+
+test "a meeting that the first version saved or linked opens with the same verdict" {
+  (quorum, majority, verdict, position) = each(
+    ((false, 1), (false, 1), "The motion carries. Settled", "It has 2 yes votes, and needs 2."),
+    ((false, 1), (false, 3), "The motion fails. Settled", "It has 2 yes votes, and needs 3."),
+    ((true, 2), (true, 1), "The motion carries. Settled", "It has 2 yes votes, and needs 1."),
+    ((true, 2), (true, 3), "The motion fails. Settled", "It has 2 yes votes, and needs 3."),
+    (
+      (true, 4),
+      (false, 1),
+      "There is no quorum. No valid vote",
+      "A quorum takes 4 members, and the count is 3.",
+    ),
+  )
+
+  text = first_format
+    .replace("QUORUM", first_requirement(quorum.0, quorum.1))
+    .replace("MAJORITY", first_requirement(majority.0, majority.1))
+  saved = open_tab("/")
+  saved.store(:unsent, "meeting", text)
+  saved.reload()
+  for tab in [saved, open_tab("/#{codec.base64_url(text)}", browser: "other")] {
+    expect headline(tab) == verdict and reasons(tab)[0] == position
+  }
 }
