@@ -102,8 +102,8 @@ test "text that isn't a count changes nothing" {
 
 test "a board that's too large, or a minimum of nobody, is refused with the reason" {
   tab = open_tab("/")
-  enter(tab, "Quorum: never fewer than", "0")
-  expect tab.is_visible("“Quorum: never fewer than” takes a whole number from 1 to 60.")
+  enter(tab, "Minimum attendance", "0")
+  expect tab.is_visible("“Minimum attendance” takes a whole number from 1 to 60.")
   enter(tab, "Seats", "70")
   expect tab.is_visible("“Seats” takes a whole number from 0 to 60.")
   expect shown_counts(tab) == "13 1 10 1 0 4 2 0"

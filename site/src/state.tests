@@ -7,7 +7,7 @@ test "the votes and the bylaws outlast a reload" {
   tab = open_tab("/")
   tab.click("No: one more")
   tab.click("Majority: a number")
-  enter(tab, "Majority: never fewer than", "6")
+  enter(tab, "Yes votes needed", "6")
   tab.reload()
   expect shown_counts(tab) == "13 1 10 1 0 4 3 0"
   expect reasons(tab)[0] == "It has 4 yes votes, and needs 6."

@@ -11,7 +11,7 @@ view QuorumForm(rule: QuorumRule) {
   <div class="group">
     <h3>"A quorum is"</h3>
     <RequirementForm
-      subject="Quorum"
+      subject={:quorum}
       requirement={rule.requirement}
       on.set={set_quorum(QuorumRule { ..rule, requirement: value })}
     >
@@ -47,7 +47,7 @@ view MajorityForm(rule: MajorityRule) {
   <div class="group">
     <h3>"To carry, the yes votes are"</h3>
     <RequirementForm
-      subject="Majority"
+      subject={:majority}
       requirement={rule.requirement}
       on.set={set_majority(MajorityRule { ..rule, requirement: value })}
     >

@@ -34,7 +34,7 @@ test "each setting of the quorum takes effect" {
   tab.click("Abstainers count toward it")
   expect reasons(tab)[0] == "A quorum takes 10 members, and the count is 2."
   expect reasons(tab)[2] == "Call in 8 members who would count toward it."
-  enter(tab, "Quorum: never fewer than", "13")
+  enter(tab, "Minimum attendance", "13")
   expect reasons(tab)[0] == "A quorum takes 13 members, and the count is 2."
   expect reasons(tab)[2] == "Even if everyone absent came in, it would fall short."
 }
@@ -50,7 +50,7 @@ test "each setting of the majority takes effect" {
   enter(tab, "Majority: fraction", "75%")
   expect reasons(tab)[0] == "It has 8 yes votes, and needs 10."
   tab.click("Majority: a number")
-  enter(tab, "Majority: never fewer than", "3")
+  enter(tab, "Yes votes needed", "3")
   expect reasons(tab)[0] == "It has 8 yes votes, and needs 3."
 
   tab.click("Majority: a number")
@@ -163,10 +163,22 @@ test "the form shows the bylaws that are in force" {
     "of the members in office",
   ]
   expect tab.value("Quorum: fraction") == "2/5" and tab.value("Majority: fraction") == "3/5"
-  expect tab.value("Quorum: never fewer than") == "3"
-    and tab.value("Majority: never fewer than") == "4"
+  expect tab.value("Minimum attendance") == "3" and tab.value("Minimum yes votes") == "4"
   expect not tab.is_checked("Abstainers count toward it")
     and tab.is_checked("That includes the recused")
+}
+
+test "each field of a threshold has a caption that says what it sets" {
+  captions = css(".bylaws .fractions .hint, .bylaws .stepper .name")
+  tab = open_tab("/")
+  expect tab.texts(captions) == [
+    "Fraction", "Or pick a common one", "Minimum attendance",
+    "Fraction", "Or pick a common one", "Minimum yes votes",
+  ]
+
+  tab.click("Quorum: a number")
+  tab.click("Majority: a number")
+  expect tab.texts(captions) == ["Members needed", "Yes votes needed"]
 }
 
 test "each choice and checkbox changes its own setting, and no other" {
@@ -199,10 +211,10 @@ test "each choice and checkbox changes its own setting, and no other" {
 }
 
 test "each control of a threshold changes its own part, and no other" {
-  subject = each("Quorum", "Majority")
+  (subject, minimum) = each(("Quorum", "Minimum attendance"), ("Majority", "Minimum yes votes"))
   tab = open_unusual()
   var expected = unusual
-  for control in ["more than", "a number", "at least", "2/3", "never fewer than: one fewer"] {
+  for control in ["more than", "a number", "at least", "2/3", "one fewer"] {
     first = if subject == "Quorum" {
       unusual.quorum.requirement
     } else {
@@ -219,7 +231,7 @@ test "each control of a threshold changes its own part, and no other" {
       else => Requirement { share: two_thirds, minimum: first.minimum - 1 }
     }
 
-    tab.click("{subject}: {control}")
+    tab.click("{if control == "one fewer" { minimum } else { subject }}: {control}")
     if subject == "Quorum" {
       expected.quorum.requirement = changed
     } else {

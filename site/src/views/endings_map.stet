@@ -20,7 +20,7 @@ pub view EndingsMap() {
   <section class="panel">
     <h2>"Every way it could end"</h2>
     if @waiting == 0 {
-      <p class="hint">"Nobody is left to vote, so there’s only one."</p>
+      <p class="hint">"Nobody is left to vote, so there’s only one way it could end."</p>
     } else {
       <p class="hint">
         "Each tile is something that the {members(@waiting)} yet to vote could do. Anyone who doesn’t vote abstains."

@@ -34,6 +34,7 @@ test "a finished vote has one tile, and the largest board has all of its own" {
   tab = open_tab("/")
   enter_counts(tab, Counts { seats: 3, present: 3, yes: 2, no: 1 })
   expect tab.texts(css(".tile")) == ["✓ 2–1"]
+  expect tab.is_visible("Nobody is left to vote, so there’s only one way it could end.")
 
   // Of the 61 × 62 / 2 splits, 31 are ties, and half of the rest have more yeses.
   enter_counts(tab, Counts { seats: 60, present: 60 })

@@ -4,9 +4,14 @@ import ./stepper { Stepper }
 
 const common_fractions: List<Text> = ["1/3", "1/2", "2/3", "3/4"]
 
+pub table Subject | title: Str | minimum_label: Str   | fixed_label: Str {
+  quorum          | "Quorum"   | "Minimum attendance" | "Members needed"
+  majority        | "Majority" | "Minimum yes votes"  | "Yes votes needed"
+}
+
 // Edits a share and a minimum. `children` says what it's a share of.
 pub view RequirementForm(
-  subject: Str,
+  subject: Subject,
   requirement: Requirement,
   children: view(),
   on.set: Requirement,
@@ -38,10 +43,10 @@ pub view RequirementForm(
     on.set(Requirement { ..requirement, share: none })
   }
 
-  <div class="segmented" role="group" aria-label="{subject}: kind of threshold">
+  <div class="segmented" role="group" aria-label="{subject.title}: kind of threshold">
     for comparison in Comparison.all {
       <button
-        aria-label="{subject}: {comparison.label}"
+        aria-label="{subject.title}: {comparison.label}"
         aria-pressed={requirement.share?.comparison == comparison}
         on.click={ask_for(comparison, fraction.write(@standing))}
       >
@@ -49,7 +54,7 @@ pub view RequirementForm(
       </button>
     }
     <button
-      aria-label="{subject}: a number"
+      aria-label="{subject.title}: a number"
       aria-pressed={requirement.share is none}
       on.click={use_fixed_number()}
     >
@@ -59,7 +64,7 @@ pub view RequirementForm(
   if requirement.share is some(share) {
     written = fraction.write(share)
     <FractionField
-      subject={subject}
+      subject={subject.title}
       written={written}
       on.type={@refused = none}
       on.ask={use_fraction(value)}
@@ -72,8 +77,7 @@ pub view RequirementForm(
     children()
   }
   <Stepper
-    label="{subject}: never fewer than"
-    caption="Never fewer than"
+    label={if requirement.share is none { subject.fixed_label } else { subject.minimum_label }}
     count={requirement.minimum}
     least={1}
     on.set={
@@ -84,6 +88,8 @@ pub view RequirementForm(
 
 view FractionField(subject: Str, written: Text, on.type, on.ask: Text) {
   <div class="fractions" on.input={on.type()}>
+    <span class="hint">"Fraction"</span>
+    <span class="hint shortcuts">"Or pick a common one"</span>
     <input aria-label="{subject}: fraction" value={written} on.change={on.ask(value)}/>
     for common in common_fractions {
       <button

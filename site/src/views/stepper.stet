@@ -2,15 +2,15 @@ import icons { Icon }
 import widgets/toasts
 import ../rules/threshold { Count, max_seats }
 
-// A number to type, or to step up and down. A `caption` is shown in place of a long label.
-pub view Stepper(label: Str, caption: Str? = none, count: Count, least: Count = 0, on.set: Count) {
+// A number to type, or to step up and down.
+pub view Stepper(label: Str, count: Count, least: Count = 0, on.set: Count) {
   fn set(number: Int) {
     if Count.of(number) is some(valid) and valid >= least { return on.set(valid) }
     toasts.show("“{label}” takes a whole number from {least} to {max_seats}.", kind: :error)
   }
 
   <div class="stepper">
-    <span class="name">{caption else label}</span>
+    <span class="name">{label}</span>
     <div class="control">
       <button
         class="plain"

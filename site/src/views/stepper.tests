@@ -5,7 +5,7 @@ import ../secretary { enter }
 with test_tabs
 
 test "every number field keeps a number in its range, and otherwise says what the range is" {
-  minimums: List<(Text, Int)> = [("Quorum: never fewer than", 1), ("Majority: never fewer than", 1)]
+  minimums: List<(Text, Int)> = [("Minimum attendance", 1), ("Minimum yes votes", 1)]
   (label, least) = each(Field.all.map(field => ("{field.label}", 0)) + minimums)
   complaint = "“{label}” takes a whole number from {least} to 60."
 
