@@ -1,5 +1,11 @@
+import json
 import test_tabs { css, open_tab }
-import ../secretary { enter, headline }
+import ../clerk
+import ../examples
+import ../rules/meeting { Meeting }
+import ../rules/samples { Few }
+import ../rules/threshold { Threshold }
+import ../secretary { enter, headline, link_to, saved_meeting }
 
 with test_tabs
 
@@ -34,4 +40,89 @@ test "the quorum's fraction comes back with its own minimum" {
   expect tab.value("Quorum: fraction") == "1/2" and tab.value("Minimum attendance") == "8"
   expect headline(tab) == "It could go either way. Not settled"
   expect tab.texts(figures) == ["10 of 12 needs 8"]
+}
+
+// What she has asked for. The fraction and its minimum wait while there's a fixed number.
+data Wish { numerator: Int = 1, denominator: Int = 2, minimum: Int = 1, fixed: Int? = none }
+
+fn Wish.requirement(self) -> Requirement {
+  if @fixed is some(number) { return Requirement { share: none, minimum: number } }
+  share = Threshold { comparison: :more_than, numerator: @numerator, denominator: @denominator }
+
+  Requirement { share, minimum: @minimum }
+}
+
+// The close vote, with one of its two thresholds as she wished.
+fn wished_for(subject: Subject, wish: Wish) -> Meeting {
+  var meeting = examples.close_vote
+  match subject {
+    :quorum => meeting.bylaws.quorum.requirement = wish.requirement()
+    :majority => meeting.bylaws.majority.requirement = wish.requirement()
+  }
+
+  meeting
+}
+
+fn needed(subject: Subject, wish: Wish) -> Int {
+  bylaws = wished_for(subject, wish).bylaws
+  seats = examples.close_vote.board.seats.map(seat => seat.status)
+  match subject {
+    :quorum => clerk.quorum(bylaws, seats).needed
+    :majority => clerk.majority(bylaws, seats).needed
+  }
+}
+
+type Try = fix_number | go_back | number(Few) | undo | reload | open_link
+type Tries = List<Try> where it.size <= 6
+
+test "a fixed number and a fraction's minimum never get each other's value, or another meeting's" (
+  subject: Subject,
+  minimum: Few,
+  tries: Tries,
+) {
+  var wish = Wish { numerator: 2, denominator: 3, minimum: 1 + 2 * minimum }, earlier = List<Wish>()
+  tab = open_tab("/")
+  tab.store(:unsent, "meeting", json.encode(wished_for(subject, wish)))
+  tab.reload()
+
+  for step in [Try.fix_number] + tries + [Try.go_back] {
+    before = copy wish
+    match step {
+      :fix_number => {
+        tab.click("{subject.title}: a number")
+        wish.fixed = needed(subject, wish)
+      }
+      :go_back => {
+        tab.click("{subject.title}: more than")
+        wish.fixed = none
+      }
+      :number(few) if wish.fixed is none => {
+        enter(tab, subject.minimum_label, "{1 + few}")
+        wish.minimum = 1 + few
+      }
+      :number(few) => {
+        enter(tab, subject.fixed_label, "{1 + few}")
+        wish.fixed = 1 + few
+      }
+      :undo => {
+        wish = earlier.pop() else continue
+        tab.click("Undo")
+      }
+      :reload => {
+        tab.reload()
+        earlier.clear()
+        if wish.fixed is not none { wish = Wish { fixed: wish.fixed } }
+      }
+      :open_link => {
+        if wish.fixed != 12 { wish = Wish { fixed: 12 } }
+        tab.visit(link_to(wished_for(subject, wish)))
+        if tab.is_visible("Open it") { tab.click("Open it") }
+      }
+    }
+
+    if step is not :undo | :reload and wish != before { earlier.push(before) }
+    expect saved_meeting(tab) == wished_for(subject, wish)
+    label = if wish.fixed is none { subject.minimum_label } else { subject.fixed_label }
+    expect tab.value(label) == "{wish.fixed else wish.minimum}"
+  }
 }
