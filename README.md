@@ -23,9 +23,6 @@ The brief doesn't settle these. Each says what the page does today, and then the
 4. **Should a count take effect while it's being typed?** Today it waits for Enter, or for the focus
    to move, and until then the verdict is for the old number. That includes Ctrl+Z inside a field.
    Taking each key would flash the verdict for 1 on the way to 12.
-5. **Should "a number" and "Never fewer than" be one setting?** Today they are. So a fixed number
-   starts at the floor, usually 1, and stays as the floor when a fraction is chosen again. They
-   could be separate.
 
 ## Using it
 
@@ -67,7 +64,9 @@ Where the brief is silent, the page decides as follows. Check these against your
   nameless chair goes first, and a name may wait on a vacant chair until the vacancies are lowered.
 - A percentage is taken as written, so 66.7% is more than 2/3. A share that can't be read, or is
   more than all, is refused, and the form says which rule is in force instead.
-- A fraction that's set aside for a fixed number is remembered until the page is reloaded.
+- A fixed number and a fraction's minimum are separate settings. Pressing "a number" starts it at
+  the number that was needed just before. The fraction and its minimum are set aside, and come back
+  together. They aren't saved or linked, so after a reload, or in another meeting, they're 1/2 and 1.
 - A board has 1 to 60 seats, each with one vote. There are no proxies or casting votes.
 
 ## What's proved
@@ -83,6 +82,8 @@ to a view. That the page then shows it is only tested.
   up to 1000. That spaces and spare zeros are accepted too is only tested.
 - The number needed is the smallest that meets the exact fraction and the bylaw's minimum. A tie is
   at least half, and never more than half.
+- The number that a threshold starts at, when it's made a fixed one, is met by just the counts that
+  met it before. That the fraction and its minimum come back is only tested.
 - Each count and denominator includes just the groups that the settings name, and the seats that are
   marked for each ring add up to them.
 

@@ -74,7 +74,7 @@ SLIPS = [
     ("too many abstentions are said to break the quorum", "words/verdict.stet",
      "{abstain.with_noun(", "{max(abstain, tally.waiting).with_noun(", "whole_page.tests"),
     ("a refused share becomes a simple majority", "views/requirement_form.stet",
-     "problem)\n      @standing", "problem)\n      threshold.more_than_half",
+     "problem)\n      @standing.share", "problem)\n      threshold.more_than_half",
      "views/bylaws_form.tests"),
     ("a typed count wipes the name of the chair that it changes", "rules/board.stet",
      "@next_to_change(from)].status = to", "@next_to_change(from)] = Seat { status: to }", PROVE),

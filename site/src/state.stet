@@ -6,10 +6,17 @@ import ./rules/bylaws { MajorityRule, QuorumRule }
 import ./rules/counts { Counts }
 import ./rules/meeting { Meeting }
 import ./rules/tally { Status }
+import ./rules/threshold { Proportion }
 
 type TextField = motion | name(index: Int)
 
-var history = History<Meeting>.new()
+// The fractions to go back to from fixed numbers. They belong to this meeting, but aren't saved.
+pub data SetAside { quorum: Proportion = Proportion {}, majority: Proportion = Proportion {} }
+pub var set_aside = SetAside {}
+
+// What Undo brings back.
+data Snapshot { meeting: Meeting, set_aside: SetAside }
+var history = History<Snapshot>.new()
 
 // Where the latest change was typed, if it was.
 var last_typed_in: TextField? = none
@@ -40,30 +47,34 @@ fn forget_typing() {
   @last_typed_in = none
 }
 
+fn snapshot() -> Snapshot { Snapshot { meeting: @meeting, set_aside: @set_aside } }
+
+fn restore(restored: Snapshot) {
+  @saved.set(restored.meeting)
+  @set_aside = restored.set_aside
+  forget_typing()
+}
+
 // Saves a change as a step that can be undone. A run of typing in one field is a single step.
 fn change(make_change: fn(edit Meeting), typed_in: TextField? = none) {
   var next = copy @meeting
   make_change(edit next)
   if next == @meeting { return }
 
-  if typed_in is none or typed_in != @last_typed_in { @history.record(@meeting) }
+  if typed_in is none or typed_in != @last_typed_in { @history.record(snapshot()) }
   @last_typed_in = typed_in
   @saved.set(next)
 }
 
 pub fn undo() {
   if @unfinished is not none { return discard_unfinished_counts() }
-  var restored = copy @meeting
-  if not @history.undo(edit restored) { return }
-  @saved.set(restored)
-  forget_typing()
+  var restored = snapshot()
+  if @history.undo(edit restored) { restore(restored) }
 }
 
 pub fn redo() {
-  var restored = copy @meeting
-  if not @history.redo(edit restored) { return }
-  @saved.set(restored)
-  forget_typing()
+  var restored = snapshot()
+  if @history.redo(edit restored) { restore(restored) }
 }
 
 pub fn set_counts(typed: Counts) {
@@ -77,8 +88,15 @@ pub fn set_counts(typed: Counts) {
 
 pub fn discard_unfinished_counts() { @unfinished = none }
 
-pub fn set_quorum(rule: QuorumRule) { change(it => it.bylaws.quorum = rule) }
-pub fn set_majority(rule: MajorityRule) { change(it => it.bylaws.majority = rule) }
+pub fn set_quorum(rule: QuorumRule) {
+  if @bylaws.quorum.requirement.proportion() is some(last) { @set_aside.quorum = last }
+  change(it => it.bylaws.quorum = rule)
+}
+
+pub fn set_majority(rule: MajorityRule) {
+  if @bylaws.majority.requirement.proportion() is some(last) { @set_aside.majority = last }
+  change(it => it.bylaws.majority = rule)
+}
 
 pub fn set_status(index: Int, status: Status) {
   change(it => it.board.seats[index].status = status)
@@ -101,6 +119,8 @@ pub fn would_lose_work(other: Meeting) -> Bool {
 }
 
 pub fn open(other: Meeting) {
-  change(it => it = other)
   @unfinished = none
+  if other == @meeting { return }
+  change(it => it = other)
+  @set_aside = SetAside {}
 }

@@ -44,7 +44,7 @@ pub fn Threshold.needed(self, whole: Count) -> Int {
 pub type Minimum = Int where 1 <= it <= max_seats
 
 // What a bylaw asks for, such as "at least a third, and never fewer than three". With no share,
-// it asks for a fixed number.
+// it asks for a fixed number, which is saved as its `minimum`.
 pub data Requirement is Json { share: Threshold? = more_than_half, minimum: Minimum = 1 }
 
 pub spec fn Requirement.is_met(self, part: Int, whole: Int) -> Bool {
@@ -57,6 +57,21 @@ pub fn Requirement.needed(self, whole: Count) -> Int {
 
   share = @share else return @minimum
   max(@minimum, share.needed(whole))
+}
+
+// The fixed number that's needed out of `whole` just now.
+pub fn Requirement.as_number(self, whole: Count) -> Requirement {
+  claim result.share is none
+  claim every part: Int { result.is_met(part, whole) == @is_met(part, whole) }
+
+  Requirement { share: none, minimum: @needed(whole) }
+}
+
+// A fraction with its own minimum. A fixed number replaces both, and they come back together.
+pub data Proportion { share: Threshold = more_than_half, minimum: Minimum = 1 }
+
+pub fn Requirement.proportion(self) -> Proportion? {
+  Proportion { share: try @share, minimum: @minimum }
 }
 
 // A requirement stays met if the part grows by at least as much as the whole does.

@@ -13,6 +13,8 @@ view QuorumForm(rule: QuorumRule) {
     <RequirementForm
       subject={:quorum}
       requirement={rule.requirement}
+      set_aside={state.set_aside.quorum}
+      whole={rule.measure(state.tally).denominator}
       on.set={set_quorum(QuorumRule { ..rule, requirement: value })}
     >
       <select
@@ -49,6 +51,8 @@ view MajorityForm(rule: MajorityRule) {
     <RequirementForm
       subject={:majority}
       requirement={rule.requirement}
+      set_aside={state.set_aside.majority}
+      whole={rule.measure(state.tally).denominator}
       on.set={set_majority(MajorityRule { ..rule, requirement: value })}
     >
       <select

@@ -211,7 +211,9 @@ test "each choice and checkbox changes its own setting, and no other" {
 }
 
 test "each control of a threshold changes its own part, and no other" {
-  (subject, minimum) = each(("Quorum", "Minimum attendance"), ("Majority", "Minimum yes votes"))
+  // More than 2/5 of 12 seats is 5, and more than 3/5 of 12 members is 8.
+  (subject, minimum, needed) =
+    each(("Quorum", "Minimum attendance", 5), ("Majority", "Minimum yes votes", 8))
   tab = open_unusual()
   var expected = unusual
   for control in ["more than", "a number", "at least", "2/3", "one fewer"] {
@@ -225,7 +227,7 @@ test "each control of a threshold changes its own part, and no other" {
     two_thirds = Threshold { comparison: :at_least, numerator: 2, denominator: 3 }
     changed = match control {
       "more than" => Requirement { ..first, share: Threshold { ..share, comparison: :more_than } }
-      "a number" => Requirement { ..first, share: none }
+      "a number" => Requirement { share: none, minimum: needed }
       "at least" => first
       "2/3" => Requirement { ..first, share: two_thirds }
       else => Requirement { share: two_thirds, minimum: first.minimum - 1 }

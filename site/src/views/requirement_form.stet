@@ -1,4 +1,4 @@
-import ../rules/threshold { Comparison, Minimum, Requirement }
+import ../rules/threshold { Comparison, Count, Minimum, Proportion, Requirement }
 import ../words/fraction { Problem }
 import ./stepper { Stepper }
 
@@ -9,38 +9,38 @@ pub table Subject | title: Str | minimum_label: Str   | fixed_label: Str {
   majority        | "Majority" | "Minimum yes votes"  | "Yes votes needed"
 }
 
-// Edits a share and a minimum. `children` says what it's a share of.
+// Edits a share of `whole` and its minimum, or a fixed number. `children` says what it's a share
+// of, and `set_aside` is the share to go back to from a fixed number.
 pub view RequirementForm(
   subject: Subject,
   requirement: Requirement,
+  set_aside: Proportion,
+  whole: Count,
   children: view(),
   on.set: Requirement,
 ) {
-  // Trying a fixed number and coming back shouldn't lose the fraction.
-  var set_aside = threshold.more_than_half
-  live standing = requirement.share else @set_aside
+  live standing = requirement.proportion() else set_aside
 
   // A complaint is shown for as long as the fraction that was kept in its place stands.
   var refused: (Text, Problem)? = none
 
   fn ask_for(comparison: Comparison, text: Str) {
     share = fraction.parse(comparison, text) catch problem {
-      @refused = (fraction.write(@standing), problem)
-      @standing
+      @refused = (fraction.write(@standing.share), problem)
+      @standing.share
     }
 
-    on.set(Requirement { ..requirement, share })
+    on.set(Requirement { share, minimum: @standing.minimum })
   }
 
   fn use_fraction(text: Str) {
     @refused = none
-    ask_for(@standing.comparison, text)
+    ask_for(@standing.share.comparison, text)
   }
 
   fn use_fixed_number() {
     @refused = none
-    @set_aside = @standing
-    on.set(Requirement { ..requirement, share: none })
+    on.set(requirement.as_number(whole))
   }
 
   <div class="segmented" role="group" aria-label="{subject.title}: kind of threshold">
@@ -48,7 +48,7 @@ pub view RequirementForm(
       <button
         aria-label="{subject.title}: {comparison.label}"
         aria-pressed={requirement.share?.comparison == comparison}
-        on.click={ask_for(comparison, fraction.write(@standing))}
+        on.click={ask_for(comparison, fraction.write(@standing.share))}
       >
         {comparison.label}
       </button>
