@@ -1,0 +1,15 @@
+import test_tabs { css, open_tab }
+import ../secretary { enter, headline, reasons }
+
+with test_tabs
+
+test "a settled answer itself says when a latecomer could reopen it" {
+  tab = open_tab("/")
+  enter(tab, "Yes", "5")
+  expect headline(tab) == "The motion carries. Settled"
+  expect reasons(tab)[3..] == ["If 1 absent member came in, the result would be open again."]
+
+  enter(tab, "Yes", "6")
+  expect headline(tab) == "The motion carries. Settled" and reasons(tab).size == 3
+  expect not tab.has_text(css(".answer"), "came in") and not tab.has_text(css(".answer"), "arrival")
+}
