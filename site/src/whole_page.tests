@@ -87,7 +87,7 @@ fn check_verdict(tab: BrowserTab, bylaws: Bylaws, seats: [Status]) {
 
 fn check_reasons(tab: BrowserTab, bylaws: Bylaws, seats: [Status]) {
   (quorum, outcomes) = (clerk.quorum(bylaws, seats), possible(bylaws, seats))
-  [position, remaining, _] = reasons(tab) else { panic("there are three reasons") }
+  [position, remaining, _, ..] = reasons(tab) else { panic("there are three reasons or more") }
   if outcomes == [:void] {
     expect figures(position) == [quorum.needed, quorum.count]
     return
@@ -227,10 +227,10 @@ fn check_departures(tab: BrowserTab, bylaws: Bylaws, seats: [Status]) {
 
 fn check_arrivals(tab: BrowserTab, bylaws: Bylaws, seats: [Status]) {
   outcomes = possible(bylaws, seats)
-  shown = tab.texts(css(".arrivals"))
+  (shown, in_answer) = (tab.texts(css(".arrivals")), reasons(tab)[3..])
   is_anyone_out = seats.has(:absent) or seats.has(:recused_away)
   if not is_anyone_out or outcomes is not [:carries] | [:defeated] {
-    expect shown.is_empty()
+    expect shown.is_empty() and in_answer.is_empty()
     return
   }
 
@@ -243,8 +243,8 @@ fn check_arrivals(tab: BrowserTab, bylaws: Bylaws, seats: [Status]) {
   }
 
   match enough.min() {
-    some(least) => expect shown[0].starts_with("If {least} absent member")
-    none => expect shown == ["Late arrivals couldn’t change the result."]
+    some(least) => expect shown[0].starts_with("If {least} absent member") and in_answer == shown
+    none => expect shown == ["Late arrivals couldn’t change the result."] and in_answer.is_empty()
   }
 }
 
