@@ -11,9 +11,6 @@ been tried only in Chromium.
 
 The brief doesn't settle these. Each says what the page does today, and then the alternative.
 
-1. **Are the absent among the "remaining members"?** Today they aren't. So the headline can read
-   "Settled" while a latecomer could reopen the vote, and the sentence that says so is further down
-   the page. It could be moved into the answer, or "Settled" withheld until no arrival matters.
 2. **Does a vote stand once its voter has left?** Today it leaves with them. Under bylaws that keep
    it, the table of departures shows the wrong score. That could be a setting.
 3. **Should a typed count put votes beside people's names?** Today it does, in the order of the
@@ -48,8 +45,8 @@ The brief gives three:
 
 Where the brief is silent, the page decides as follows. Check these against your bylaws.
 
-- The remaining members are those in the room who may vote and haven't. Whether late arrivals could
-  reopen a settled result is said separately. That includes a recused member, who can't vote but
+- The remaining members are those in the room who may vote and haven't. If late arrivals could change
+  a settled result, the answer itself says so. That includes a recused member, who can't vote but
   may raise the number of yes votes needed.
 - A member who leaves before the vote closes takes their vote with them.
 - Failing and lacking a quorum are different results, so a vote that could end either way isn't
@@ -115,8 +112,9 @@ to a view. That the page then shows it is only tested.
 - Without a quorum, the number to call in is the fewest that would make one. It's said that it would
   fall short exactly when no set of arrivals would do.
 - The late arrivals that could reopen a settled result are the fewest who could, recused or not.
-  It's said that they "couldn't change the result" only if no set of them could. The sentence that
-  gives their number is only tested.
+  The answer gets a warning exactly when it's called settled and some set of them could change it.
+  It's said that they "couldn't change the result" only if no set of them could. The warning's words
+  and its number are only tested.
 
 **The counts**
 

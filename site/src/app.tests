@@ -20,6 +20,7 @@ test "a close vote is followed until it's settled" {
   expect reasons(tab)[1..] == [
     "The 2 members yet to vote can’t change that.",
     "One departure wouldn’t void it, but could change the result.",
+    "If 1 absent member came in, the result would be open again.",
   ]
 }
 
@@ -32,6 +33,7 @@ test "a smaller board can be typed over a larger one, and its bare quorum is fla
     "It has 2 yes votes, and needs 3.",
     "Nobody in the room is left to vote.",
     "One departure would void it. Everyone who counts toward the quorum has to stay.",
+    "If 1 absent member came in (none recused), the result would be open again.",
   ]
 }
 

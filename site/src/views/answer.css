@@ -3,7 +3,7 @@
   gap: 0.6rem;
   align-content: start;
   /* A steady height keeps the seats below from moving under the pointer. */
-  min-height: 10.25rem;
+  min-height: 11.75rem;
   padding: 1rem 1.25rem;
   border: 1px solid color-mix(in srgb, var(--tone) 35%, transparent);
   border-radius: 14px;

@@ -3,6 +3,7 @@ import ../rules/counts { Mismatch }
 import ../rules/door { one_departure_voids }
 import ../rules/forecast { forecast }
 import ../state
+import ../words/scenarios
 import ../words/verdict
 
 pub view Answer() {
@@ -25,6 +26,9 @@ view Verdict() {
       <li class.urgent={one_departure_voids(state.bylaws, state.tally)}>
         <Icon name={icons.door_open}/>{verdict.departure_risk(state.bylaws, state.tally)}
       </li>
+      if scenarios.arrivals_warning(state.bylaws, state.tally) is some(warning) {
+        <li><Icon name={icons.log_in}/>{warning}</li>
+      }
     </ul>
   </div>
 }

@@ -13,3 +13,10 @@ test "a settled answer itself says when a latecomer could reopen it" {
   expect headline(tab) == "The motion carries. Settled" and reasons(tab).size == 3
   expect not tab.has_text(css(".answer"), "came in") and not tab.has_text(css(".answer"), "arrival")
 }
+
+test "the warning doesn't move the chairs from under the pointer" {
+  tab = open_tab("/")
+  before = tab.bounding_box("Hiro: Yet to vote")
+  enter(tab, "Yes", "5")
+  expect reasons(tab).size == 4 and tab.bounding_box("Hiro: Yet to vote") == before
+}

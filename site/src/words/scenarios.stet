@@ -67,9 +67,18 @@ pub fn late_arrivals(bylaws: Bylaws, tally: Tally) -> Text? {
 
   called = try forecast(bylaws, tally).settled()
   if called == :void or tally.present() == tally.in_office() { return none }
+  arrivals_warning(bylaws, tally) else "Late arrivals couldn’t change the result."
+}
 
-  arrivals =
-    arrivals_to_reopen(bylaws, tally) else return "Late arrivals couldn’t change the result."
+// How few of the absent could change a result that's called settled, if any of them could.
+pub fn arrivals_warning(bylaws: Bylaws, tally: Tally) -> Text? {
+  spec is_called_settled = reading(forecast(bylaws, tally)).standing == "Settled"
+  claim (result is not none) == (is_called_settled and any voters: Count {
+    any recused: Count { could_reopen(bylaws, tally, voters, recused) }
+  })
+
+  if forecast(bylaws, tally).settled() == :void { return none }
+  arrivals = try arrivals_to_reopen(bylaws, tally)
   who = (arrivals.voters + arrivals.recused).with_noun("absent member", "absent members")
   if arrivals.recused > 0 {
     return "If {who} came in ({arrivals.recused} recused), the result could change."
