@@ -4,18 +4,42 @@ import ../secretary { enter, headline }
 
 with test_tabs
 
+// Every number field, with the least that it takes.
+fn number_fields() -> List<(Text, Int)> {
+  Field.all.map(field => ("{field.label}", Int(field == :seats)))
+    + ["Minimum attendance", "Minimum yes votes", "Members needed", "Yes votes needed"].map(
+      label => ("{label}", 1)
+    )
+}
+
 test "every number field keeps a number in its range, and otherwise says what the range is" {
-  minimums: List<(Text, Int)> = [("Minimum attendance", 1), ("Minimum yes votes", 1)]
-  (label, least) = each(Field.all.map(field => ("{field.label}", 0)) + minimums)
+  (label, least) = each(number_fields())
   complaint = "“{label}” takes a whole number from {least} to 60."
 
   tab = open_tab("/")
+  if label == "Members needed" { tab.click("Quorum: a number") }
+  if label == "Yes votes needed" { tab.click("Majority: a number") }
   enter(tab, label, "{least}")
   expect tab.value(role(:field, label)) == "{least}" and not tab.is_visible(complaint)
   enter(tab, label, "60")
   expect tab.value(role(:field, label)) == "60" and not tab.is_visible(complaint)
-  enter(tab, label, "{each(least - 1, 61)}")
-  expect tab.value(role(:field, label)) == "60" and tab.is_visible(complaint)
+
+  refused: List<Text> = ["", " ", "3x", "2.5", "1 2", "1e1", "99999999999999999999", "61"]
+  for text in refused + ["{least - 1}"] {
+    for key in ["enter", "tab"] {
+      tab.type(role(:field, label), text)
+      tab.press(key)
+      expect tab.value(role(:field, label)) == "60" and tab.is_visible(complaint)
+      wait(1m)
+      expect not tab.is_visible(complaint)
+    }
+  }
+}
+
+test "a number may have spaces round it, a sign, a spare zero or another script's digits" {
+  tab = open_tab("/")
+  enter(tab, "Yes", each(" 5 ", "+5", "05", "５", "٥"))
+  expect tab.value(role(:field, "Yes")) == "5" and headline(tab) == "The motion carries. Settled"
 }
 
 test "what isn't a count gets the range, and the number in force is put back" {
