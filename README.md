@@ -59,6 +59,8 @@ Where the brief is silent, the page decides as follows. Check these against your
   saved, and Undo takes them back before any other change.
 - A typed count picks chairs by their order, and not by who voted. When the board shrinks, a
   nameless chair goes first, and a name may wait on a vacant chair until the vacancies are lowered.
+- A number field refuses anything but a whole number in its range. It then gives the range, and puts
+  back the number in force.
 - A percentage is taken as written, so 66.7% is more than 2/3. A share that can't be read, or is
   more than all, is refused, and the form says which rule is in force instead.
 - A fixed number and a fraction's minimum are separate settings. Pressing "a number" starts it at

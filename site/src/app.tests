@@ -107,7 +107,7 @@ test "a board that's too large, or a minimum of nobody, is refused with the reas
   enter(tab, "Minimum attendance", "0")
   expect tab.is_visible("“Minimum attendance” takes a whole number from 1 to 60.")
   enter(tab, "Seats", "70")
-  expect tab.is_visible("“Seats” takes a whole number from 0 to 60.")
+  expect tab.is_visible("“Seats” takes a whole number from 1 to 60.")
   expect shown_counts(tab) == "13 1 10 1 0 4 2 0"
 }
 
@@ -196,8 +196,8 @@ test "the page fits a phone, where the answer stays in sight of the forms" {
   expect 600.0 < tab.bounding_box(css(".ticker")).y < 680.0
   expect not tab.overflows_horizontally(css("html"))
 
-  enter(tab, "Seats", "0")
-  expect tab.texts(css(".ticker")) == ["A board needs at least one seat."]
+  enter(tab, "Vacancies", "14")
+  expect tab.texts(css(".ticker")) == ["There are more vacancies (14) than seats (13)."]
 }
 
 test "clicking and typing at random never breaks the page" {

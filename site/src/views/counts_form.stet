@@ -36,6 +36,7 @@ view Group(title: Str, note: Str, fields: [Field]) {
       <Stepper
         label={field.label}
         count={state.typed_counts.get(field)}
+        least={if field == :seats { 1 } else { 0 }}
         on.set={state.set_counts(state.typed_counts.changed(field, value))}
       />
     }

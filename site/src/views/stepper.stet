@@ -1,11 +1,26 @@
 import icons { Icon }
+import unicode
 import widgets/toasts
 import ../rules/threshold { Count, max_seats }
 
+// Keyboards for other scripts have digits of their own, such as ５ and ٥.
+fn read_number(text: Str) -> Int? {
+  var plain = ""
+  for char in unicode.trim(text).chars {
+    if unicode.digit_value(char) is some(digit) {
+      plain.add("{digit}")
+    } else {
+      plain.push_char(char)
+    }
+  }
+
+  plain.to_int()
+}
+
 // A number to type, or to step up and down.
 pub view Stepper(label: Str, count: Count, least: Count = 0, on.set: Count) {
-  fn set(number: Int) {
-    if Count.of(number) is some(valid) and valid >= least { return on.set(valid) }
+  fn set(number: Int?) {
+    if number is some(whole) and least <= whole <= max_seats { return on.set(whole) }
     toasts.show("“{label}” takes a whole number from {least} to {max_seats}.", kind: :error)
   }
 
@@ -20,8 +35,13 @@ pub view Stepper(label: Str, count: Count, least: Count = 0, on.set: Count) {
       >
         <Icon name={icons.minus}/>
       </button>
-      // As an Int, a number that's out of range reaches `set`, which can say why it's refused.
-      <input inputmode="numeric" aria-label={label} value={Int(count)} on.change={set(value)}/>
+      // As text, whatever was typed reaches `set`, which can say why it's refused.
+      <input
+        inputmode="numeric"
+        aria-label={label}
+        value="{count}"
+        on.change={set(read_number(value))}
+      />
       <button
         class="plain"
         aria-label="{label}: one more"
