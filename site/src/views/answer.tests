@@ -1,4 +1,4 @@
-import test_tabs { css, open_tab }
+import test_tabs { css, open_tab, role }
 import ../secretary { enter, headline, reasons }
 
 with test_tabs
@@ -19,4 +19,20 @@ test "the warning doesn't move the chairs from under the pointer" {
   before = tab.bounding_box("Hiro: Yet to vote")
   enter(tab, "Yes", "5")
   expect reasons(tab).size == 4 and tab.bounding_box("Hiro: Yet to vote") == before
+}
+
+test "the answer isn't called settled while a number that she can see isn't entered" {
+  tab = open_tab("/")
+  tab.resize(390, 800)
+  enter(tab, "Yes", "5")
+  tab.type(role(:field, "Yes"), "3")
+  expect tab.texts(css(".answer .tag, .ticker")) == ["Not entered yet", "Not entered yet"]
+  expect not tab.has_text(css(".answer"), "Settled")
+
+  tab.type(role(:field, "Yes"), "5")
+  expect headline(tab) == "The motion carries. Settled"
+  enter(tab, "Yes", "3")
+  expect headline(tab) == "It could go either way. Not settled"
+  tab.type("Majority: fraction", "2/3")
+  expect tab.texts(css(".answer .tag, .ticker")) == ["Not entered yet", "Not entered yet"]
 }
