@@ -17,9 +17,6 @@ The brief doesn't settle these. Each says what the page does today, and then the
    chairs, and lowering a count can take back a vote that was recorded at a chair. The totals are
    right, but a link can show someone with a vote that wasn't theirs. Typed votes could be kept
    apart from the names.
-4. **Should a count take effect while it's being typed?** Today it waits for Enter, or for the focus
-   to move, and until then the verdict is for the old number. That includes Ctrl+Z inside a field.
-   Taking each key would flash the verdict for 1 on the way to 12.
 
 ## Using it
 
@@ -59,6 +56,9 @@ Where the brief is silent, the page decides as follows. Check these against your
   saved, and Undo takes them back before any other change.
 - A typed count picks chairs by their order, and not by who voted. When the board shrinks, a
   nameless chair goes first, and a name may wait on a vacant chair until the vacancies are lowered.
+- A typed number or fraction takes effect on Enter, or on leaving its field. Until then the answer
+  is dimmed, and its tag and the phone's strip say "Not entered yet". So the page never says
+  "Settled" while a count or a bylaw on screen differs from the one in force.
 - A number field refuses anything but a whole number in its range. It then gives the range, and puts
   back the number in force.
 - A percentage is taken as written, so 66.7% is more than 2/3. A share that can't be read, or is

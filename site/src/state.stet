@@ -24,6 +24,10 @@ var last_typed_in: TextField? = none
 // Typed counts that don't add up. The meeting keeps the last ones that did.
 var unfinished: Counts? = none
 
+// An edit that isn't entered yet, in the field with this label. Any other change drops it.
+pub data Draft { label: Text, text: Text }
+pub var draft: Draft? = none
+
 live saved =
   storage.slot("meeting", examples.close_vote, area: :unsent, on.outside_change: follow_other_tab())
 
@@ -45,6 +49,15 @@ fn follow_other_tab() {
 fn forget_typing() {
   @unfinished = none
   @last_typed_in = none
+  @draft = none
+}
+
+pub fn set_draft(label: Str, text: Str) { @draft = Draft { label, text } }
+pub fn drop_draft() { @draft = none }
+
+fn set_unfinished(counts: Counts?) {
+  @unfinished = counts
+  @draft = none
 }
 
 fn snapshot() -> Snapshot { Snapshot { meeting: @meeting, set_aside: @set_aside } }
@@ -63,6 +76,7 @@ fn change(make_change: fn(edit Meeting), typed_in: TextField? = none) {
 
   if typed_in is none or typed_in != @last_typed_in { @history.record(snapshot()) }
   @last_typed_in = typed_in
+  @draft = none
   @saved.set(next)
 }
 
@@ -80,13 +94,13 @@ pub fn redo() {
 pub fn set_counts(typed: Counts) {
   if typed.tally() is some(target) {
     change(it => it.board.rearrange(target))
-    @unfinished = none
+    set_unfinished(none)
   } else {
-    @unfinished = typed
+    set_unfinished(typed)
   }
 }
 
-pub fn discard_unfinished_counts() { @unfinished = none }
+pub fn discard_unfinished_counts() { set_unfinished(none) }
 
 pub fn set_quorum(rule: QuorumRule) {
   if @bylaws.quorum.requirement.proportion() is some(last) { @set_aside.quorum = last }
@@ -119,7 +133,7 @@ pub fn would_lose_work(other: Meeting) -> Bool {
 }
 
 pub fn open(other: Meeting) {
-  @unfinished = none
+  set_unfinished(none)
   if other == @meeting { return }
   change(it => it = other)
   @set_aside = SetAside {}

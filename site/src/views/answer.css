@@ -19,6 +19,10 @@ li :global(svg) { flex: none; margin-top: 0.2em; color: var(--tone); }
 .urgent { --tone: var(--void); color: var(--tone); font-weight: 600; }
 button { justify-self: start; }
 
+/* The tag isn't dimmed, since it says why the rest is. */
+.pending, .pending .urgent { --tone: var(--abstain); }
+.pending h2, .pending > :not(header) { opacity: 0.4; }
+
 .ticker {
   position: sticky;
   bottom: 0.5rem;

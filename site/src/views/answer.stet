@@ -6,6 +6,10 @@ import ../state
 import ../words/scenarios
 import ../words/verdict
 
+const not_entered = "Not entered yet"
+
+live is_pending = state.draft is not none
+
 pub view Answer() {
   <div role="status">
     if state.mismatch is some(mismatch) { <NoVerdict mismatch={mismatch}/> } else { <Verdict/> }
@@ -15,10 +19,12 @@ pub view Answer() {
 view Verdict() {
   live reading = verdict.reading(forecast(state.bylaws, state.tally))
 
-  <div class="answer tone-{@reading.tone}">
+  <div class="answer tone-{@reading.tone}" class.pending={@is_pending}>
     <header>
       <h2>{@reading.headline}</h2>
-      <span class="tag">{@reading.standing}</span>
+      <span class="tag">
+        {if @is_pending { not_entered } else { @reading.standing }}
+      </span>
     </header>
     <ul>
       <li><Icon name={icons.scale}/>{verdict.position(state.bylaws, state.tally)}</li>
@@ -34,8 +40,11 @@ view Verdict() {
 }
 
 view NoVerdict(mismatch: Mismatch) {
-  <div class="answer tone-mismatch">
-    <header><h2>"These numbers don’t add up."</h2></header>
+  <div class="answer tone-mismatch" class.pending={@is_pending}>
+    <header>
+      <h2>"These numbers don’t add up."</h2>
+      if @is_pending { <span class="tag">{not_entered}</span> }
+    </header>
     <p>{verdict.explain_mismatch(mismatch)}</p>
     <button on.click={state.discard_unfinished_counts()}>
       "Go back to the last ones that did"
@@ -47,7 +56,9 @@ view NoVerdict(mismatch: Mismatch) {
 pub view Ticker() {
   live reading = verdict.reading(forecast(state.bylaws, state.tally))
 
-  if state.mismatch is some(mismatch) {
+  if @is_pending {
+    <p class="ticker pending" aria-hidden="true">{not_entered}</p>
+  } else if state.mismatch is some(mismatch) {
     <p class="ticker tone-mismatch" aria-hidden="true">{verdict.explain_mismatch(mismatch)}</p>
   } else {
     <p class="ticker tone-{@reading.tone}" aria-hidden="true">

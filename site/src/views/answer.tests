@@ -36,3 +36,39 @@ test "the answer isn't called settled while a number that she can see isn't ente
   tab.type("Majority: fraction", "2/3")
   expect tab.texts(css(".answer .tag, .ticker")) == ["Not entered yet", "Not entered yet"]
 }
+
+test "counts that don't add up are marked too while one is being corrected" {
+  tab = open_tab("/")
+  enter(tab, "Yes", "8")
+  tab.type(role(:field, "Yes"), "7")
+  expect headline(tab) == "These numbers don’t add up. Not entered yet"
+  tab.press("enter")
+  expect headline(tab) == "The motion carries. Settled"
+}
+
+// Only a real browser decides for itself when a field has changed. Reduced motion needs one.
+test "keys take effect on Enter or on leaving, and dim the answer until then" {
+  tab = open_tab("/")
+  tab.set_reduced_motion(true)
+  yes = role(:field, "Yes")
+  for key in ["end", "backspace", "5"] { tab.press_in(yes, key) }
+  expect headline(tab) == "It could go either way. Not entered yet"
+  expect tab.count(css(".answer.pending")) == 1
+  tab.press("enter")
+  expect headline(tab) == "The motion carries. Settled" and tab.count(css(".pending")) == 0
+
+  for _ in 0..2 {
+    for key in ["end", "x", "enter"] { tab.press(key) }
+    expect tab.value(yes) == "5" and headline(tab) == "The motion carries. Settled"
+  }
+
+  for key in ["home", "1", "2"] { tab.press(key) }
+  expect tab.value(yes) == "125"
+  for key in ["backspace", "backspace", "delete", "3", "tab"] { tab.press(key) }
+  expect tab.value(yes) == "3" and headline(tab) == "It could go either way. Not settled"
+
+  // The press that leaves the field goes by the number that was just typed.
+  tab.type("Minimum attendance", "9")
+  tab.click("Quorum: a number")
+  expect tab.value("Members needed") == "9"
+}

@@ -1,5 +1,6 @@
 import ../rules/threshold { Comparison, Count, Minimum, Proportion, Requirement }
 import ../words/fraction { Problem }
+import ./entry { Entry }
 import ./stepper { Stepper }
 
 const common_fractions: List<Text> = ["1/3", "1/2", "2/3", "3/4"]
@@ -90,7 +91,7 @@ view FractionField(subject: Str, written: Text, on.type, on.ask: Text) {
   <div class="fractions" on.input={on.type()}>
     <span class="hint">"Fraction"</span>
     <span class="hint shortcuts">"Or pick a common one"</span>
-    <input aria-label="{subject}: fraction" value={written} on.change={on.ask(value)}/>
+    <Entry label="{subject}: fraction" in_force={written} on.enter={on.ask(value)}/>
     for common in common_fractions {
       <button
         class="ghost"

@@ -13,7 +13,7 @@ button { display: grid; place-items: center; width: 1.9rem; border-radius: 7px; 
 button:enabled:hover { background: var(--muted); color: var(--foreground); }
 button:disabled { opacity: 0.35; }
 
-input {
+.control :global(input) {
   width: 2rem;
   min-height: 2.1rem;
   padding: 0;
@@ -26,5 +26,5 @@ input {
 
 @media (pointer: coarse) {
   button { width: 2.75rem; }
-  input { min-height: 2.6rem; }
+  .control :global(input) { min-height: 2.6rem; }
 }

@@ -2,6 +2,7 @@ import icons { Icon }
 import unicode
 import widgets/toasts
 import ../rules/threshold { Count, max_seats }
+import ./entry { Entry }
 
 // Keyboards for other scripts have digits of their own, such as ５ and ٥.
 fn read_number(text: Str) -> Int? {
@@ -35,13 +36,7 @@ pub view Stepper(label: Str, count: Count, least: Count = 0, on.set: Count) {
       >
         <Icon name={icons.minus}/>
       </button>
-      // As text, whatever was typed reaches `set`, which can say why it's refused.
-      <input
-        inputmode="numeric"
-        aria-label={label}
-        value="{count}"
-        on.change={set(read_number(value))}
-      />
+      <Entry inputmode="numeric" label={label} in_force="{count}" on.enter={set(read_number(value))}/>
       <button
         class="plain"
         aria-label="{label}: one more"
