@@ -3,7 +3,12 @@ import json { Json }
 import ./tally { Status, Tally }
 import ./threshold { max_seats }
 
-pub data Seat is Json { name: Text = "", status: Status }
+// A count can't say who did what, so a chair that it changes is a guess. `vote` means that counts
+// have only moved it between voting, abstaining and waiting. `standing` means that one has changed
+// its attendance, its recusal or its vacancy.
+pub type Guess = vote | standing
+
+pub data Seat is Json { name: Text = "", status: Status, guess: Guess? = none }
 
 pub data Board is Json { seats: List<Seat> } where 1 <= seats.size <= max_seats
 
@@ -34,6 +39,11 @@ pub fn Board.rearrange(edit self, target: Tally) {
   require target.seats() >= 1
   claim @tally() == target
   claim terminates
+
+  // Every chair that isn't a guess is one that was there before, exactly as it was.
+  claim every seat: Seat {
+    seat.guess is not none or @seats.count(it => it == seat) <= old @seats.count(it => it == seat)
+  }
 
   // Unless the board shrinks, every name stays in its chair.
   claim if target.seats() >= old @seats.size {

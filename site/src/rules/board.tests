@@ -51,12 +51,75 @@ test "a name is lost only if no nameless chair could have gone instead" (
   var board = Board { seats: before }
   board.rearrange(Board { seats: goal }.tally())
 
-  names = board.seats.map(seat => seat.name).filter(name => name != "")
-  lost = before.filter(seat => seat.name != "" and not names.has(seat.name))
-  expect names == before.filter(seat => seat.name != "" and not lost.has(seat)).map(it => it.name)
+  lost = before.filter(seat => seat.name != "" and not names(board).has(seat.name))
+  expect names(board)
+    == before.filter(seat => seat.name != "" and not lost.has(seat)).map(it => it.name)
   expect lost.size <= before.size - goal.size
   for seat in lost {
     expect not board.seats.has(Seat { status: seat.status })
     expect not board.seats.has(Seat { status: :vacant })
   }
+}
+
+// Few states, so that chairs often share one.
+table Common | status: Status {
+  yes        | :yes
+  waiting    | :waiting
+  recused    | :recused
+  absent     | :absent
+  vacant     | :vacant
+}
+
+data SampleChair { was: Common, is_named: Bool, guess: Guess?, goal: Common? }
+type SampleChairs = List<SampleChair> where 1 <= it.size <= 12
+
+// Each chair can be told by its name, which for a nameless one is so many spaces.
+fn numbered(chairs: [SampleChair]) -> Board {
+  Board {
+    seats: List.filled_by(chairs.size, i => Seat {
+      name: if chairs[i].is_named { "{i}" } else { " ".repeat(i) },
+      status: chairs[i].was.status,
+      guess: chairs[i].guess,
+    }),
+  }
+}
+
+fn target(chairs: [SampleChair]) -> Tally {
+  seats = chairs.filter_map(chair => chair.goal.map(it => Seat { status: it.status }))
+  Board { seats: if seats.is_empty() { [Seat { status: :yes }] } else { seats } }.tally()
+}
+
+test "a count marks each chair that it changes, and no other, and changes the guesses first" (
+  chairs: SampleChairs,
+) {
+  before = numbered(chairs)
+  var after = copy before
+  after.rearrange(target(chairs))
+
+  for seat in after.seats {
+    was = before.seats.first_where(it => it.name == seat.name)
+      else panic("a chair came from nowhere")
+    if seat.status == was.status {
+      expect seat == was
+      continue
+    }
+
+    is_only_a_vote = [was.status, seat.status].all(it => it is :yes | :waiting)
+    expect seat.guess == if is_only_a_vote and was.guess != :standing { :vote } else { :standing }
+    if was.guess is none {
+      expect not after.seats.any(it => it.status == was.status and it.guess is not none)
+    }
+  }
+}
+
+test "guesses have no say in which names a shrinking board keeps" (chairs: SampleChairs) {
+  var board = numbered(chairs)
+  var plain = numbered(chairs.map(it => SampleChair { ..it, guess: none }))
+  board.rearrange(target(chairs))
+  plain.rearrange(target(chairs))
+  expect names(board) == names(plain)
+}
+
+fn names(board: Board) -> List<Text> {
+  board.seats.map(seat => seat.name).filter(name => not name.is_blank())
 }
