@@ -77,7 +77,7 @@ SLIPS = [
      "problem)\n      @standing.share", "problem)\n      threshold.more_than_half",
      "views/bylaws_form.tests"),
     ("a typed count wipes the name of the chair that it changes", "rules/board.stet",
-     "@next_to_change(from)].status = to", "@next_to_change(from)] = Seat { status: to }", PROVE),
+     "  @status = status\n", '  @status = status\n  @name = ""\n', PROVE),
 ]
 
 

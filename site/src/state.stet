@@ -2,6 +2,7 @@
 import storage
 import extra/undo { History }
 import ./examples
+import ./rules/board { Seat }
 import ./rules/bylaws { MajorityRule, QuorumRule }
 import ./rules/counts { Counts }
 import ./rules/meeting { Meeting }
@@ -113,7 +114,7 @@ pub fn set_majority(rule: MajorityRule) {
 }
 
 pub fn set_status(index: Int, status: Status) {
-  change(it => it.board.seats[index].status = status)
+  change(it => it.board.seats[index] = Seat { ..it.board.seats[index], status, guess: none })
 }
 
 pub fn set_motion(motion: Str) { change(it => it.motion = motion, typed_in: :motion) }

@@ -10,6 +10,16 @@ pub type Guess = vote | standing
 
 pub data Seat is Json { name: Text = "", status: Status, guess: Guess? = none }
 
+pub fn Seat.is_guess(self) -> Bool { @guess is not none }
+
+fn Seat.guess_at(edit self, status: Status) {
+  is_only_a_vote = may_vote(@status) and may_vote(status) and @guess != :standing
+  @guess = if is_only_a_vote { :vote } else { :standing }
+  @status = status
+}
+
+fn may_vote(status: Status) -> Bool { status.is_present and not status.is_recused }
+
 pub data Board is Json { seats: List<Seat> } where 1 <= seats.size <= max_seats
 
 fn Board.number(self, status: Status) -> Int { @seats.count(seat => seat.status == status) }
@@ -34,7 +44,7 @@ pub fn Board.tally(self) -> Tally {
 }
 
 // Makes the board match a tally by changing few seats, so that the others keep their names and
-// their votes.
+// their votes. Those that it changes or adds become guesses.
 pub fn Board.rearrange(edit self, target: Tally) {
   require target.seats() >= 1
   claim @tally() == target
@@ -50,22 +60,70 @@ pub fn Board.rearrange(edit self, target: Tally) {
     every i, was in old @seats { @seats[i].name == was.name }
   }
 
-  loop {
-    decreases distance(@tally(), target)
-    invariant if target.seats() >= old @seats.size {
-      old @seats.size <= @seats.size <= target.seats()
-        and every i, was in old @seats { @seats[i].name == was.name }
+  @shrink(target)
+  @reseat(target)
+}
+
+fn Board.spare(self, target: Tally) -> Status? {
+  Status.all.first_where(status => @number(status) > target.number(status))
+}
+
+fn Board.lacking(self, target: Tally) -> Status? {
+  Status.all.first_where(status => @number(status) < target.number(status))
+}
+
+// Removes the chairs that the target has no room for. Those are the ones left over when a copy of
+// the table is filled in plain order, so guesses have no say in which names are kept.
+fn Board.shrink(edit self, target: Tally) {
+  proved require target.seats() >= 1
+  claim terminates
+  claim @seats.size == min(old @seats.size, target.seats())
+  claim if target.seats() >= old @seats.size { identical(self, old self) }
+  claim every seat: Seat {
+    @seats.count(it => it == seat) <= old @seats.count(it => it == seat)
+  }
+
+  var trial = copy self
+  while @seats.size > target.seats() {
+    decreases distance(trial.tally(), target)
+    invariant trial.seats.size == @seats.size
+
+    spec before = trial.tally()
+    (spare, lacking) = (trial.spare(target), trial.lacking(target))
+    from = spare else panic("a board that's too large has a seat to spare")
+    match lacking {
+      some(to) => trial.seats[trial.next_in_order(from)].status = to
+      none => _ = @seats.remove(trial.drop_seat(from))
     }
 
-    spec before = @tally()
-    spare = Status.all.first_where(status => @number(status) > target.number(status))
-    lacking = Status.all.first_where(status => @number(status) < target.number(status))
+    prove every status: Status {
+      trial.number(status) == before.number(status) - Int(spare == status) + Int(lacking == status)
+    }
 
-    match (spare, lacking) {
-      (some(from), some(to)) => @seats[@next_to_change(from)].status = to
-      (some(from), none) => @drop_seat(from)
-      (none, some(to)) => @seats.push(Seat { status: to })
-      (none, none) => return
+    proof a_step_comes_closer(before, trial.tally(), target, spare, lacking)
+  }
+}
+
+// Changes and adds chairs until they match the target.
+fn Board.reseat(edit self, target: Tally) {
+  proved require target.seats() >= @seats.size
+  claim terminates
+  claim @tally() == target
+  claim only_guesses_differ(old @seats, @seats)
+  claim every seat: Seat {
+    seat.guess is not none or @seats.count(it => it == seat) <= old @seats.count(it => it == seat)
+  }
+
+  loop {
+    decreases distance(@tally(), target)
+    invariant @seats.size <= target.seats() and only_guesses_differ(old @seats, @seats)
+
+    spec before = @tally()
+    (spare, lacking) = (@spare(target), @lacking(target))
+    to = lacking else return
+    match spare {
+      some(from) => @seats[@next_to_change(from)].guess_at(to)
+      none => @seats.push(Seat { status: to, guess: :standing })
     }
 
     // Each pass moves one or two counts a step toward the target, and leaves the others alone.
@@ -74,6 +132,12 @@ pub fn Board.rearrange(edit self, target: Tally) {
     }
 
     proof a_step_comes_closer(before, @tally(), target, spare, lacking)
+  }
+}
+
+spec fn only_guesses_differ(before: [Seat], after: [Seat]) -> Bool {
+  before.size <= after.size and every i, was in before {
+    after[i] == was or (after[i].name == was.name and after[i].guess is not none)
   }
 }
 
@@ -99,48 +163,71 @@ proof fn a_step_comes_closer(
 }
 
 // Leaves one seat fewer with this status, and keeps every name if a nameless chair can go instead.
-fn Board.drop_seat(edit self, status: Status) {
+// Returns where the chair was that went.
+fn Board.drop_seat(edit self, status: Status) -> Int {
   proved require @number(status) > 0 and @seats.size > 1
-  claim @seats.size == old @seats.size - 1
+  claim @seats.size == old @seats.size - 1 and 0 <= result < old @seats.size
   claim every other: Status { @number(other) == old @number(other) - Int(other == status) }
 
-  if @last_nameless(status) is some(index) {
-    _ = @seats.remove(index)
-  } else if @last_nameless(:vacant) is some(index) {
+  index = if @nameless(status) is some(own) {
+    own
+  } else if @nameless(:vacant) is some(vacant) {
     // The name waits on a vacant chair, since the vacancies are often the next count to be lowered.
-    @seats[@next_to_change(status)].status = :vacant
-    _ = @seats.remove(index)
+    @seats[@next_in_order(status)].status = :vacant
+    vacant
   } else {
-    _ = @seats.remove(@next_to_change(status))
+    @next_in_order(status)
   }
+
+  _ = @seats.remove(index)
+  index
 }
 
-fn Board.last_nameless(self, status: Status) -> Int? {
-  @seats.find_last_where(seat => seat.status == status and seat.name.is_blank())
+// The last nameless chair with this status, and a guessed one if there is one.
+fn Board.nameless(self, status: Status) -> Int? {
+  @seats.find_last_where(seat => seat.status == status and seat.name.is_blank() and seat.is_guess())
+    else @seats.find_last_where(seat => seat.status == status and seat.name.is_blank())
 }
 
 // Votes fill the table clockwise, and are taken back from the far end.
-fn Board.next_to_change(self, status: Status) -> Int {
-  require @number(status) > 0
-
-  index = if status == :waiting {
-    @seats.find_where(seat => seat.status == status)
+fn Board.find_in_order(self, status: Status, is_wanted: fn(Seat) -> Bool) -> Int? {
+  if status == :waiting {
+    @seats.find_where(seat => seat.status == status and is_wanted(seat))
   } else {
-    @seats.find_last_where(seat => seat.status == status)
+    @seats.find_last_where(seat => seat.status == status and is_wanted(seat))
   }
-
-  index else panic("no seat has the status that's spare")
 }
 
-// Takes back every vote and abstention, and leaves attendance and recusals as they are.
+fn Board.next_in_order(self, status: Status) -> Int {
+  proved require @number(status) > 0
+
+  @find_in_order(status, _ => true) else panic("no seat has the status that's spare")
+}
+
+fn Board.next_to_change(self, status: Status) -> Int {
+  proved require @number(status) > 0
+
+  // What she recorded herself is changed only when there's no guess to change instead.
+  claim @seats[result].status == status
+  claim @seats[result].is_guess() == @seats.any(seat => seat.status == status and seat.is_guess())
+
+  @find_in_order(status, seat => seat.is_guess()) else @next_in_order(status)
+}
+
+// Takes back every vote and abstention, with the marks that came only from those. It leaves
+// attendance and recusals as they are.
 pub fn Board.clear_votes(edit self) {
   claim @seats.size == old @seats.size
   claim every i, was in old @seats {
-    @seats[i]
-      == if was.status is :yes | :no | :abstain { Seat { ..was, status: :waiting } } else { was }
+    @seats[i] == Seat {
+      name: was.name,
+      status: if was.status is :yes | :no | :abstain { :waiting } else { was.status },
+      guess: if was.guess == :standing { was.guess } else { none },
+    }
   }
 
   for edit seat in @seats {
     if seat.status is :yes | :no | :abstain { seat.status = :waiting }
+    if seat.guess == :vote { seat.guess = none }
   }
 }

@@ -120,6 +120,22 @@ test "guesses have no say in which names a shrinking board keeps" (chairs: Sampl
   expect names(board) == names(plain)
 }
 
+test "a nameless chair goes before a named guess, and a nameless guess before either" {
+  ann = Seat { name: "Ann", status: :absent, guess: :standing }
+  (recorded, guessed) = (Seat { status: :absent }, Seat { status: :absent, guess: :standing })
+  var board = Board { seats: [guessed, recorded, ann] }
+  board.rearrange(Tally { absent: 2 })
+  expect board.seats == [recorded, ann]
+  board.rearrange(Tally { absent: 1 })
+  expect board.seats == [ann]
+}
+
+test "a chair that a count adds is a guess" {
+  var board = trio
+  board.rearrange(Tally { no: 1, recused: 1, absent: 2 })
+  expect board.seats == trio.seats + [Seat { status: :absent, guess: :standing }]
+}
+
 fn names(board: Board) -> List<Text> {
   board.seats.map(seat => seat.name).filter(name => not name.is_blank())
 }
