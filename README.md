@@ -7,17 +7,6 @@ remaining votes could do, and whether one departure would void it.
 It runs in the browser, with no server. It's written in Stet, whose pages are experimental, and has
 been tried only in Chromium.
 
-## Open questions for the owner
-
-The brief doesn't settle these. Each says what the page does today, and then the alternative.
-
-2. **Does a vote stand once its voter has left?** Today it leaves with them. Under bylaws that keep
-   it, the table of departures shows the wrong score. That could be a setting.
-3. **Should a typed count put votes beside people's names?** Today it does, in the order of the
-   chairs, and lowering a count can take back a vote that was recorded at a chair. The totals are
-   right, but a link can show someone with a vote that wasn't theirs. Typed votes could be kept
-   apart from the names.
-
 ## Using it
 
 1. Press **New**, or start from one of the **Examples**.
@@ -54,8 +43,8 @@ Where the brief is silent, the page decides as follows. Check these against your
   bylaws decide.
 - Counts that don't add up get no verdict, and none is adjusted to fit the others. They aren't
   saved, and Undo takes them back before any other change.
-- A typed count picks chairs by their order, and not by who voted. When the board shrinks, a
-  nameless chair goes first, and a name may wait on a vacant chair until the vacancies are lowered.
+- When the board shrinks, a nameless chair goes first, and a name may wait on a vacant chair until
+  the vacancies are lowered. Guesses have no say in which names are kept.
 - A typed number or fraction takes effect on Enter, or on leaving its field. Until then the answer
   is dimmed, and its tag and the phone's strip say "Not entered yet". So the page never says
   "Settled" while a count or a bylaw on screen differs from the one in force.
@@ -67,6 +56,23 @@ Where the brief is silent, the page decides as follows. Check these against your
   the number that was needed just before. The fraction and its minimum are set aside, and come back
   together. They aren't saved or linked, so after a reload, or in another meeting, they're 1/2 and 1.
 - A board has 1 to 60 seats, each with one vote. There are no proxies or casting votes.
+
+### Guesses
+
+A count can't say who did what, so the page guesses, and says where it has.
+
+- A chair that a typed or stepped count changes or adds is a guess, until you pick a state in its
+  menu, even the same state.
+- If it has a name, it gets a "?" on the table, and "(a guess)" in its label and under Names.
+- Among chairs in the same state, a count changes a guessed one before any other.
+- Clear votes removes the marks that came only from votes or abstentions. Those from attendance,
+  recusal or a vacancy stay.
+- Marks are saved, travel in links and follow Undo. They never affect a verdict.
+
+**The limit:** the totals are right, but a guess may be the wrong person. When no chair in that state
+is a guess, a count changes one that you recorded, by its order round the table, and marks it. So
+lowering Yes can still take back a real vote. The examples have no marks, and nor do older saves and
+links, even where a count filled their chairs.
 
 ## What's proved
 
@@ -122,7 +128,10 @@ to a view. That the page then shows it is only tested.
 
 - Counts that add up give a table with exactly those counts, and every table's counts are accepted.
 - Setting one count leaves the others alone. Clearing a table's votes keeps its names, attendance
-  and recusals.
+  and recusals, and just the marks that came from those. Where a mark came from is only tested.
+- After a count, every chair that isn't a guess is one that was there before, with the same name and
+  state. The chair that's picked for a change is a guess whenever one in its state is. That a whole
+  count changes the guesses first is only tested.
 - Unless the board shrinks, a typed count leaves every name in its chair. Which names go when it
   does shrink is only tested.
 
@@ -139,8 +148,9 @@ when it has refused one.
 
 All that's drawn: the rings, gauges, chairs, map, tables, ticker and the layout on a phone. So are
 the working under each gauge, the table of other wordings, the sentences not named above, which
-setting each control changes, which chairs a typed count changes, saving, undo, links and asking
-before a meeting is replaced.
+setting each control changes, the order in which a count takes chairs, showing and confirming a
+guess, refusing a number, "Not entered yet", saving, undo, links and asking before a meeting is
+replaced.
 
 `whole_page.tests` opens generated meetings, and compares what the page shows with a slow clerk that
 shares no function with the rules. `slow/plant_slips.py` plants known slips in a copy of the

@@ -175,7 +175,7 @@ test "doing away with a vacant seat, from the top of the form down, loses no mem
   tab = open_tab("/")
   enter(tab, "Seats", "12")
   enter(tab, "Vacancies", "0")
-  expect tab.is_visible("Kavya: Absent") and tab.is_visible("Luis: Absent")
+  expect tab.is_visible("Kavya: Absent") and tab.is_visible("Luis: Absent (a guess)")
 }
 
 test "a name is kept however the dialog closes, and typing it is one step to undo" {

@@ -1,6 +1,6 @@
 import test_tabs { open_tab }
 import ./examples
-import ./secretary { headline, reasons, shown_counts }
+import ./secretary { headline, reasons, saved_meeting, shown_counts }
 
 with test_tabs
 
@@ -82,7 +82,7 @@ fn first_requirement(is_fixed: Bool, minimum: Int) -> Text {
   `{"share":` + share + `,"minimum":` + "{minimum}}"
 }
 
-test "a meeting that the first version saved or linked opens with the same verdict" {
+test "a meeting that the first version saved or linked opens with the same verdict, and no marks" {
   (quorum, majority, verdict, position) = each(
     ((false, 1), (false, 1), "The motion carries. Settled", "It has 2 yes votes, and needs 2."),
     ((false, 1), (false, 3), "The motion fails. Settled", "It has 2 yes votes, and needs 3."),
@@ -104,5 +104,6 @@ test "a meeting that the first version saved or linked opens with the same verdi
   saved.reload()
   for tab in [saved, open_tab("/#{codec.base64_url(text)}", browser: "other")] {
     expect headline(tab) == verdict and reasons(tab)[0] == position
+    expect saved_meeting(tab).board.seats.all(seat => seat.guess is none)
   }
 }

@@ -2,7 +2,7 @@
 // shows against the slow clerk.
 import test_tabs { BrowserTab, css }
 import ./clerk { Ring, moved, possible }
-import ./rules/board { Board, Seat }
+import ./rules/board { Board, Guess, Seat }
 import ./rules/bylaws { Bylaws, MajorityBase, MajorityRule, Outcome, QuorumRule }
 import ./rules/meeting { Meeting }
 import ./rules/samples { Few, SampleBylaws }
@@ -47,8 +47,10 @@ test "the page agrees with the clerk on each of its six readings" {
 }
 
 fn check_page(bylaws: Bylaws, seats: [Status]) {
-  meeting = Meeting { board: Board { seats: seats.map(status => Seat { status }) }, bylaws }
-  tab = open_meeting(meeting)
+  // The clerk knows nothing of guesses, so the page agrees only if they make no difference.
+  guesses: [Guess?; 3] = [none, :vote, :standing]
+  chairs = List.filled_by(seats.size, i => Seat { status: seats[i], guess: guesses[i % 3] })
+  tab = open_meeting(Meeting { board: Board { seats: chairs }, bylaws })
 
   tab.resize(390, 800)  // The ticker shows only on a narrow screen.
   check_verdict(tab, bylaws, seats)

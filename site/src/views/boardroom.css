@@ -33,3 +33,4 @@
 .legend { display: flex; flex: 1 1 100%; flex-wrap: wrap; gap: 0.25rem 1rem; margin: 0; padding: 0; font-size: 0.82rem; }
 .legend li { display: flex; gap: 0.5rem; align-items: center; }
 .legend svg { width: 1.75rem; border-radius: 4px; background: var(--baize); color: var(--chalk); }
+.footnote { flex: 1 1 100%; }

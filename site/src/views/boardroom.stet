@@ -2,7 +2,7 @@
 import ../rules/bylaws { Measure, Role }
 import ../state
 import ../words/working
-import ./chair { Chair, seat_name }
+import ./chair { Chair, GuessMark, seat_name }
 import ./gauge { Gauge }
 import ./geometry
 
@@ -64,6 +64,10 @@ pub view Boardroom() {
       </ul>
       <p class="hint">"Pick a chair to record a vote, a recusal or a departure."</p>
     </div>
+    <p class="hint footnote">
+      <GuessMark/>
+      " marks a guess: a count changed that chair, and a count can’t say who did what. Pick a state at the chair to confirm or correct it."
+    </p>
   </div>
 }
 

@@ -60,3 +60,30 @@ kbd { margin-inline-start: auto; }
 }
 
 .away .name-card { color: var(--muted-foreground); }
+
+.guess {
+  display: inline-grid;
+  place-content: center;
+  width: 1.35em;
+  height: 1.35em;
+  border: 1px solid var(--card);
+  border-radius: 50%;
+  background: var(--void);
+  color: var(--card);
+  font-weight: 700;
+  line-height: 1;
+}
+
+.place > .guess {
+  position: absolute;
+  top: -14%;
+  right: -14%;
+  font-size: max(0.55rem, var(--size) * 0.36);
+  pointer-events: none;
+}
+
+/* The mark would hide a small chair, so there it stands between the chair and the table. */
+.crowded > .guess {
+  inset: calc(50% - var(--y) * (50% + 0.5em)) auto auto calc(50% - var(--x) * (50% + 0.5em));
+  translate: -50% -50%;
+}

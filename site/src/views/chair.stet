@@ -30,15 +30,25 @@ pub fn seat_name(seat: Seat, index: Int) -> Text {
   if seat.name.is_blank() or seat.status == :vacant { "Seat {index + 1}" } else { seat.name }
 }
 
+// A nameless chair speaks for nobody, so its guess isn't shown.
+fn is_marked(seat: Seat) -> Bool { seat.is_guess() and not seat.name.is_blank() }
+
+pub fn status_label(seat: Seat) -> Text {
+  if is_marked(seat) { "{seat.status.label} (a guess)" } else { seat.status.label }
+}
+
+pub view GuessMark() { <span class="guess" aria-hidden="true">"?"</span> }
+
 // A seat at the table, which opens a menu of what its member can do.
 pub view Chair(seat: Seat, index: Int, seats: Int) {
   live direction = geometry.direction(index, seats)
-  live title = "{seat_name(seat, index)}: {seat.status.label}"
+  live title = "{seat_name(seat, index)}: {status_label(seat)}"
   live card = if seat.status == :vacant { "Vacant" } else { seat.name }
 
   <div
     class="place"
     class.away={not seat.status.is_present and seat.status != :vacant}
+    class.crowded={seats > max_named_seats}
     style.--x={@direction.0}
     style.--y={@direction.1}
   >
@@ -56,6 +66,7 @@ pub view Chair(seat: Seat, index: Int, seats: Int) {
         </menus.RadioItem>
       }
     </menus.Menu>
+    if is_marked(seat) { <GuessMark/> }
     if seats <= max_named_seats and not @card.is_blank() {
       <span class="name-card" aria-hidden="true">{@card}</span>
     }

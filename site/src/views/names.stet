@@ -1,6 +1,7 @@
 import icons { Icon }
 import widgets/dialog
 import ../state
+import ./chair { status_label }
 
 pub view NamesButton() {
   var is_open = false
@@ -10,11 +11,11 @@ pub view NamesButton() {
     <dialog.Dialog aria-label="Name the members" on.close={@is_open = false}>
       <form on.submit={@is_open = false}>
         <h2>"Name the members"</h2>
-        <p class="hint">"The seats go clockwise from the top. Names are optional."</p>
+        <p class="hint">"The seats go clockwise from the top. Names are optional. A guess was set by a count, and not at that member’s chair."</p>
         <div class="names">
           for index, seat in state.meeting.board.seats key index {
             <label>
-              <span>"Seat {index + 1} " <small>{seat.status.label}</small></span>
+              <span>"Seat {index + 1} " <small>{status_label(seat)}</small></span>
               <input
                 aria-label="Seat {index + 1}"
                 autocomplete="off"

@@ -29,7 +29,7 @@ pub view Record() {
       </button>
     </div>
     <p class="hint">
-      "A link holds the motion, the bylaws, and each chair’s name and vote as they are now."
+      "A link holds the motion, the bylaws, and each chair’s name and vote as they are now, with any guesses marked."
     </p>
   </section>
 }
