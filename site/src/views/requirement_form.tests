@@ -1,5 +1,5 @@
 import json
-import test_tabs { css, open_tab }
+import test_tabs { css, open_tab, wait }
 import ../clerk
 import ../examples
 import ../rules/meeting { Meeting }
@@ -40,6 +40,20 @@ test "the quorum's fraction comes back with its own minimum" {
   expect tab.value("Quorum: fraction") == "1/2" and tab.value("Minimum attendance") == "8"
   expect headline(tab) == "It could go either way. Not settled"
   expect tab.texts(figures) == ["10 of 12 needs 8"]
+}
+
+test "a minimum that she gave up doesn't come back after another tab has tried a number" {
+  subject = each(Subject.all)
+  (first, second) = (open_tab("/"), open_tab("/"))
+  enter(first, subject.minimum_label, "8")
+  first.click("{subject.title}: a number")
+  first.click("{subject.title}: more than")
+  enter(first, subject.minimum_label, "1")
+  wait(1s)
+  second.click("{subject.title}: a number")
+  wait(1s)
+  first.click("{subject.title}: more than")
+  expect first.value(subject.minimum_label) == "1"
 }
 
 // What she has asked for. The fraction and its minimum wait while there's a fixed number.
