@@ -31,9 +31,9 @@ The brief gives three:
 
 Where the brief is silent, the page decides as follows. Check these against your bylaws.
 
-- The remaining members are those in the room who may vote and haven't. If late arrivals could change
-  a settled result, the answer itself says so. That includes a recused member, who can't vote but
-  may raise the number of yes votes needed.
+- The remaining members are those in the room who may vote and haven't. If late arrivals could
+  change a settled result, the answer itself says so. That includes a recused member, who can't vote
+  but may raise the number of yes votes needed.
 - A member who leaves before the vote closes takes their vote with them.
 - Failing and lacking a quorum are different results, so a vote that could end either way isn't
   settled.
@@ -54,7 +54,8 @@ Where the brief is silent, the page decides as follows. Check these against your
   more than all, is refused, and the form says which rule is in force instead.
 - A fixed number and a fraction's minimum are separate settings. Pressing "a number" starts it at
   the number that was needed just before. The fraction and its minimum are set aside, and come back
-  together. They aren't saved or linked, so after a reload, or in another meeting, they're 1/2 and 1.
+  together. Only that tab remembers them, so after a reload, or once it has opened another meeting,
+  they're 1/2 and 1.
 - A board has 1 to 60 seats, each with one vote. There are no proxies or casting votes.
 
 ### Guesses

@@ -7,7 +7,7 @@ import ./rules/bylaws { MajorityRule, QuorumRule }
 import ./rules/counts { Counts }
 import ./rules/meeting { Meeting }
 import ./rules/tally { Status }
-import ./rules/threshold { Proportion }
+import ./rules/threshold { Proportion, Requirement }
 
 type TextField = motion | name(index: Int)
 
@@ -104,13 +104,20 @@ pub fn set_counts(typed: Counts) {
 pub fn discard_unfinished_counts() { set_unfinished(none) }
 
 pub fn set_quorum(rule: QuorumRule) {
-  if @bylaws.quorum.requirement.proportion() is some(last) { @set_aside.quorum = last }
+  kept = put_aside(@bylaws.quorum.requirement, rule.requirement, @set_aside.quorum)
   change(it => it.bylaws.quorum = rule)
+  @set_aside.quorum = kept
 }
 
 pub fn set_majority(rule: MajorityRule) {
-  if @bylaws.majority.requirement.proportion() is some(last) { @set_aside.majority = last }
+  kept = put_aside(@bylaws.majority.requirement, rule.requirement, @set_aside.majority)
   change(it => it.bylaws.majority = rule)
+  @set_aside.majority = kept
+}
+
+// A fraction is kept only for as long as a fixed number stands in its place.
+fn put_aside(before: Requirement, after: Requirement, earlier: Proportion) -> Proportion {
+  if after.share is none { before.proportion() else earlier } else { Proportion {} }
 }
 
 pub fn set_status(index: Int, status: Status) {
