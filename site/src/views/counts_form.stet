@@ -24,7 +24,9 @@ pub view CountsForm() {
     <button on.click={state.clear_votes()}><Icon name={icons.eraser}/>"Clear votes"</button>
     <NamesButton/>
   </div>
-  <p class="hint">"These numbers fill chairs by guessing. To say who did what, pick their chair."</p>
+  <p class="hint">
+    "These numbers fill chairs by guessing. To say who did what, pick their chair."
+  </p>
 }
 
 view Group(title: Str, note: Str, fields: [Field]) {

@@ -3,7 +3,11 @@ import ../state
 // A field of the counts or the bylaws, whose text takes effect on Enter or on leaving it. It shows
 // what's in force or else the state's draft, so it can't hold an edit that the answer is blind to.
 pub view Entry(label: Str, in_force: Text, on.enter: Text, ...input) {
-  live text = if state.draft is some(draft) and draft.label == label { draft.text } else { in_force }
+  live text = if state.draft is some(draft) and draft.label == label {
+    draft.text
+  } else {
+    in_force
+  }
 
   <input
     aria-label={label}

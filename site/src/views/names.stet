@@ -11,7 +11,9 @@ pub view NamesButton() {
     <dialog.Dialog aria-label="Name the members" on.close={@is_open = false}>
       <form on.submit={@is_open = false}>
         <h2>"Name the members"</h2>
-        <p class="hint">"The seats go clockwise from the top. Names are optional. A guess was set by a count, and not at that member’s chair."</p>
+        <p class="hint">
+          "The seats go clockwise from the top. Names are optional. A guess was set by a count, and not at that member’s chair."
+        </p>
         <div class="names">
           for index, seat in state.meeting.board.seats key index {
             <label>

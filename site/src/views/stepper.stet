@@ -36,7 +36,12 @@ pub view Stepper(label: Str, count: Count, least: Count = 0, on.set: Count) {
       >
         <Icon name={icons.minus}/>
       </button>
-      <Entry inputmode="numeric" label={label} in_force="{count}" on.enter={set(read_number(value))}/>
+      <Entry
+        inputmode="numeric"
+        label={label}
+        in_force="{count}"
+        on.enter={set(read_number(value))}
+      />
       <button
         class="plain"
         aria-label="{label}: one more"
