@@ -78,6 +78,22 @@ SLIPS = [
      "views/bylaws_form.tests"),
     ("a typed count wipes the name of the chair that it changes", "rules/board.stet",
      "  @status = status\n", '  @status = status\n  @name = ""\n', PROVE),
+
+    # Each of these would bring back a guessed vote, a hidden latecomer or a stale answer.
+    ("a count changes a chair and leaves no mark", "rules/board.stet",
+     "@next_to_change(from)].guess_at(to)", "@next_to_change(from)].status = to", PROVE),
+    ("a count passes over the guesses", "rules/board.stet",
+     "@seats[@next_to_change(from)]", "@seats[@next_in_order(from)]", "rules/board.tests"),
+    ("a guess decides whose name goes", "rules/board.stet",
+     "trial.next_in_order(from)", "trial.next_to_change(from)", "rules/board.tests"),
+    ("a vote hides a guess about attendance", "rules/board.stet",
+     " and @guess != :standing", "", "guesses.tests"),
+    ("only a win warns of latecomers", "words/scenarios.stet",
+     ".settled() == :void { return none }", ".settled() != :carries { return none }", PROVE),
+    ("a draft outlives its field", "state.stet",
+     "typed_in\n  @draft = none\n", "typed_in\n", "typing.tests"),
+    ("a minimum follows her into another meeting", "state.stet",
+     "  @set_aside = SetAside {}\n", "", "views/requirement_form.tests"),
 ]
 
 
