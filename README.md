@@ -2,7 +2,8 @@
 
 A voting calculator for a board's secretary. It shows how absences, abstentions and conflicts of
 interest change the quorum and the yes votes needed. It says whether the result is settled, what the
-remaining votes could do, and whether one departure would void it.
+remaining votes could do, and whether one departure would void it. It takes a meeting through its
+motions one at a time, and writes the minutes.
 
 It runs in the browser, with no server. It's written in Stet, whose pages are experimental, and has
 been tried only in Chromium.
@@ -11,14 +12,16 @@ been tried only in Chromium.
 
 1. Press **New**, or start from one of the **Examples**.
 2. Enter the seats, vacancies, attendance, recusals and votes so far. Or pick a chair to record what
-   one member did. In its menu, Y, N, A and R stand for yes, no, abstained and recused.
+   one member did. In its menu, Y, N, A and R stand for yes, no, abstained and recused. Each seat
+   has the same menu under **Names**, for calling the roll.
 3. Set what your bylaws count toward a quorum and a majority.
+4. Press **Record this motion**, and go on to the next. At the end, press **Copy the minutes**.
 
 The table's outer ring shows who is in the quorum's denominator, and its inner ring the majority's.
 Below it are every way the vote could end, each kind of departure, the same vote under other
 wordings, and a paragraph for the minutes. One meeting is saved in the browser, changes can be
-undone, and a link carries a copy of it to someone else. New, an example and a link each ask before
-they replace anything that you entered.
+undone, and a link carries a copy of the current vote to someone else. New, an example and a link
+each ask before they replace anything that you entered.
 
 ## Its rules
 
@@ -28,6 +31,15 @@ The brief gives three:
 - No motion carries without a quorum.
 - A result is called settled only if no combination of the remaining members' votes or abstentions
   could change it.
+
+The minutes add three more that must always hold:
+
+- A recorded motion's words and result never change, whatever you do later to the board, the names
+  or the bylaws.
+- A motion is recorded as carried only if it had a quorum and enough yes votes, under the bylaws in
+  force for it.
+- A roll agrees with its paragraph's figures, and never says who attended, was recused or voted on
+  the strength of a guess.
 
 Where the brief is silent, the page decides as follows. Check these against your bylaws.
 
@@ -74,6 +86,43 @@ A count can't say who did what, so the page guesses, and says where it has.
 is a guess, a count changes one that you recorded, by its order round the table, and marks it. So
 lowering Yes can still take back a real vote. The examples have no marks, and nor do older saves and
 links, even where a count filled their chairs.
+
+### Recording a motion
+
+- Without a quorum, a motion is recorded as it stands. Otherwise anyone yet to vote is recorded as
+  abstaining, and the bylaws decide the result of that, which may be that there's no quorum.
+- It asks first. The question gives the result, how many would become abstainers, and the guessed
+  chairs, named or not, that keep names out of the record. A guess isn't listed if the names would
+  be left out anyway, for want of a quorum or of any name.
+- An edit that's still in its field is entered before the question is asked.
+- It's refused, with the reason, while the counts don't add up, or once 50 motions are recorded.
+- The next motion has no title and no votes. Seats, names, attendance and bylaws stay. The recused
+  in the room are yet to vote, and the recused and absent are absent. Marks go or stay as with Clear
+  votes.
+- Ticking **For this motion only** remembers all of the majority's settings. Unticking it brings
+  them back, and so does recording, which also unticks it. A fraction that was set aside for a fixed
+  number comes back with them, for as long as that tab remembers it.
+
+### The minutes
+
+- The recorded motions are numbered from 1. Each has its result, its paragraph, and a roll on its own
+  line. **Copy the minutes** gives them as plain text, with a blank line between motions.
+- A roll's groups are Present, Absent, Recused, For, Against and Abstaining. Names go in seat order,
+  and a nameless member is "Seat 4". Empty groups and vacant seats are left out. The recused are also
+  under Present or Absent.
+- If any chair is a guess about attendance, recusal or a vacancy, there's no roll. If any is a guess
+  about a vote, or there was no quorum, the last three groups are left out.
+- If no member has a name, there's no roll. A name on a vacant chair isn't a member's.
+- **Reopen** takes the last motion off the list, and puts it in place of the current one just as it
+  stood before it was recorded, with the names, attendance and bylaws that it had then. **Clear the
+  minutes** removes the recorded motions and nothing else. Both ask first.
+- The recorded motions, the box and what it remembers are saved. Recording, reopening, clearing and
+  ticking are each one step of Undo.
+- A link holds only the current vote, under the bylaws in force, and opens with the box unticked.
+  New, an example or a link replaces the recorded motions too, so if there are any it always asks,
+  and says how many would go. Older saves and links open with none.
+- If another tab changes what a question was about while it's open, accepting does nothing, and the
+  page says so.
 
 ## What's proved
 
