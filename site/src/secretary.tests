@@ -54,6 +54,12 @@ pub fn mark(tab: BrowserTab, chair: Str, status: Str) {
   tab.click(css("[role=menuitemradio] span", text: status))
 }
 
+// Picks from a seat's menu under Names, which has to be open. Seats are numbered from 1.
+pub fn call_roll(tab: BrowserTab, seat: Int, status: Str) {
+  tab.click(css(".names button[aria-label^='State of seat {seat}:']"))
+  tab.click(css("[role=menuitemradio] span", text: status))
+}
+
 // Nothing is saved until the first change.
 pub fn saved_meeting(tab: BrowserTab) -> Meeting {
   text = tab.stored(:unsent, "meeting") else return examples.close_vote

@@ -54,21 +54,26 @@ pub view Chair(seat: Seat, index: Int, seats: Int) {
   >
     <menus.Menu class="plain chair status-{seat.status.name}" aria-label={@title} data-tip={@title}>
       view label() { <Icon name={icon(seat.status)}/> }
-      for status in Status.all {
-        <menus.RadioItem
-          checked={status == seat.status}
-          aria-keyshortcuts={shortcut(status)}
-          on.click={state.set_status(index, status)}
-        >
-          <span class="chair sample status-{status.name}"><Icon name={icon(status)}/></span>
-          <span>{status.label}</span>
-          if shortcut(status) is some(key) { <kbd aria-hidden="true">{key}</kbd> }
-        </menus.RadioItem>
-      }
+      <StatusItems seat={seat} index={index}/>
     </menus.Menu>
     if is_marked(seat) { <GuessMark/> }
     if seats <= max_named_seats and not @card.is_blank() {
       <span class="name-card" aria-hidden="true">{@card}</span>
     }
   </div>
+}
+
+// The items of a seat's menu. Picking the state that it already has confirms a guess.
+pub view StatusItems(seat: Seat, index: Int) {
+  for status in Status.all {
+    <menus.RadioItem
+      checked={status == seat.status}
+      aria-keyshortcuts={shortcut(status)}
+      on.click={state.set_status(index, status)}
+    >
+      <span class="chair sample status-{status.name}"><Icon name={icon(status)}/></span>
+      <span>{status.label}</span>
+      if shortcut(status) is some(key) { <kbd aria-hidden="true">{key}</kbd> }
+    </menus.RadioItem>
+  }
 }

@@ -1,7 +1,9 @@
 import icons { Icon }
 import widgets/dialog
+import widgets/menus
+import ../rules/board { Seat }
 import ../state
-import ./chair { status_label }
+import ./chair { StatusItems, status_label }
 
 pub view NamesButton() {
   var is_open = false
@@ -12,23 +14,35 @@ pub view NamesButton() {
       <form on.submit={@is_open = false}>
         <h2>"Name the members"</h2>
         <p class="hint">
-          "The seats go clockwise from the top. Names are optional. A guess was set by a count, and not at that member’s chair."
+          "The seats go clockwise from the top. Names are optional. A guess was set by a count. Pick a state under a name to set or confirm it, as at that member’s chair."
         </p>
         <div class="names">
           for index, seat in state.meeting.board.seats key index {
-            <label>
-              <span>"Seat {index + 1} " <small>{status_label(seat)}</small></span>
-              <input
-                aria-label="Seat {index + 1}"
-                autocomplete="off"
-                value={seat.name}
-                on.input={state.set_name(index, value)}
-              />
-            </label>
+            <Member seat={seat} index={index}/>
           }
         </div>
         <footer><button class="primary">"Done"</button></footer>
       </form>
     </dialog.Dialog>
   }
+}
+
+view Member(seat: Seat, index: Int) {
+  <div class="member">
+    <label>
+      "Seat {index + 1}"
+      <input
+        aria-label="Seat {index + 1}"
+        autocomplete="off"
+        value={seat.name}
+        on.input={state.set_name(index, value)}
+      />
+    </label>
+    <menus.Menu class="ghost small" aria-label="State of seat {index + 1}: {status_label(seat)}">
+      view label() {
+        <small>{status_label(seat)}</small> <Icon name={icons.chevron_down}/>
+      }
+      <StatusItems seat={seat} index={index}/>
+    </menus.Menu>
+  </div>
 }
