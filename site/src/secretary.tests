@@ -10,6 +10,13 @@ pub fn link_to(meeting: Meeting) -> Text { "/#{codec.base64_url(json.encode(meet
 
 pub fn open_meeting(meeting: Meeting) -> BrowserTab { open_tab(link_to(meeting)) }
 
+// Copies a link to the current vote, and returns an address that another tab can open.
+pub fn copy_link(tab: BrowserTab) -> Text {
+  tab.click("Copy a link to this vote")
+  (_, some(fragment)) = (tab.copied() else "").cut('#') else panic("no link was copied")
+  "/#{fragment}"
+}
+
 pub fn enter(tab: BrowserTab, label: Str, text: Str) {
   tab.type(role(:field, label), text)
   tab.press("enter")

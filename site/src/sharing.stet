@@ -1,21 +1,21 @@
-// A link holds a whole meeting after its #, which a browser never sends to the host.
+// A link holds the current vote after its #, which a browser never sends to the host.
 import browser
 import codec
 import json
 import router
 import widgets/dialog
 import widgets/toasts
-import ./rules/meeting { Meeting }
+import ./rules/meeting { Meeting, Vote }
 import ./state
 
 pub fn link() -> Text {
   (address, _) = router.url.cut('#')
-  "{window.origin}{address}#{codec.base64_url(json.encode(state.meeting))}"
+  "{window.origin}{address}#{codec.base64_url(json.encode(state.meeting.vote()))}"
 }
 
 fn decode(fragment: Str) -> Meeting? {
   bytes = try codec.from_base64_exact(fragment, codec.base64_url_safe)
-  json.try_decode<Meeting>(try bytes.utf8())
+  Meeting.from_vote(try json.try_decode<Vote>(try bytes.utf8()))
 }
 
 // Without this, a reload would offer the link's votes in place of any that were entered since.

@@ -12,7 +12,13 @@ import ./rules/threshold { Proportion, Requirement }
 type TextField = motion | name(index: Int)
 
 // The fractions to go back to from fixed numbers. They belong to this meeting, but aren't saved.
-pub data SetAside { quorum: Proportion = Proportion {}, majority: Proportion = Proportion {} }
+// A majority for one motion has its own, so that the usual majority's waits untouched.
+pub data SetAside {
+  quorum: Proportion = Proportion {},
+  majority: Proportion = Proportion {},
+  one_off: Proportion = Proportion {},
+}
+
 pub var set_aside = SetAside {}
 
 // What Undo brings back.
@@ -36,6 +42,8 @@ pub live meeting = @saved.value
 pub live is_save_unreadable = @saved.is_unreadable
 pub live bylaws = @meeting.bylaws
 pub live tally = @meeting.board.tally()
+pub live majority_set_aside =
+  if @meeting.is_one_off() { @set_aside.one_off } else { @set_aside.majority }
 pub live typed_counts = @unfinished else Counts.from_tally(@tally)
 pub live mismatch = @typed_counts.mismatch()
 pub live can_undo = @history.can_undo() or @unfinished is not none
@@ -110,9 +118,14 @@ pub fn set_quorum(rule: QuorumRule) {
 }
 
 pub fn set_majority(rule: MajorityRule) {
-  kept = put_aside(@bylaws.majority.requirement, rule.requirement, @set_aside.majority)
+  kept = put_aside(@bylaws.majority.requirement, rule.requirement, @majority_set_aside)
   change(it => it.bylaws.majority = rule)
-  @set_aside.majority = kept
+  if @meeting.is_one_off() { @set_aside.one_off = kept } else { @set_aside.majority = kept }
+}
+
+pub fn set_one_off(is_one_off: Bool) {
+  change(it => it.set_one_off(is_one_off))
+  @set_aside.one_off = if is_one_off { @set_aside.majority } else { Proportion {} }
 }
 
 // A fraction is kept only for as long as a fixed number stands in its place.

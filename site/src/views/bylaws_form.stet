@@ -48,10 +48,18 @@ view QuorumForm(rule: QuorumRule) {
 view MajorityForm(rule: MajorityRule) {
   <div class="group">
     <h3>"To carry, the yes votes are"</h3>
+    <label>
+      <input
+        type="checkbox"
+        checked={state.meeting.is_one_off()}
+        on.change={state.set_one_off(checked)}
+      />
+      "For this motion only"
+    </label>
     <RequirementForm
       subject={:majority}
       requirement={rule.requirement}
-      set_aside={state.set_aside.majority}
+      set_aside={state.majority_set_aside}
       whole={rule.measure(state.tally).denominator}
       on.set={set_majority(MajorityRule { ..rule, requirement: value })}
     >
