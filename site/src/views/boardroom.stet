@@ -1,8 +1,9 @@
 // The table. It has a ring for each fraction, with a segment in front of each seat.
 import ../rules/bylaws { Measure, Role }
 import ../state
+import ../words/names { seat_name }
 import ../words/working
-import ./chair { Chair, GuessMark, seat_name }
+import ./chair { Chair, GuessMark }
 import ./gauge { Gauge }
 import ./geometry
 

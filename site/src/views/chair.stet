@@ -3,6 +3,7 @@ import widgets/menus
 import ../rules/board { Seat }
 import ../rules/tally { Status }
 import ../state
+import ../words/names { seat_name }
 import ./geometry
 
 // With more seats than this, the names would overlap, so they're left to the tooltips.
@@ -24,10 +25,6 @@ table shortcut(status: Status) -> Str? {
   :abstain => "A"
   :recused => "R"
   else     => none
-}
-
-pub fn seat_name(seat: Seat, index: Int) -> Text {
-  if seat.name.is_blank() or seat.status == :vacant { "Seat {index + 1}" } else { seat.name }
 }
 
 // A nameless chair speaks for nobody, so its guess isn't shown.
