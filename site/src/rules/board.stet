@@ -231,3 +231,25 @@ pub fn Board.clear_votes(edit self) {
     if seat.guess == :vote { seat.guess = none }
   }
 }
+
+// Counts everyone who has yet to vote as abstaining. A guess stays a guess.
+pub fn Board.abstain_the_rest(edit self) {
+  claim @seats.size == old @seats.size
+  claim every i, was in old @seats {
+    @seats[i] == if was.status == :waiting { Seat { ..was, status: :abstain } } else { was }
+  }
+
+  claim @tally() == (old @tally()).ending(0, 0)
+
+  for edit seat in @seats {
+    if seat.status == :waiting { seat.status = :abstain }
+  }
+}
+
+// A conflict of interest is with one motion, so it ends with it. Nobody comes or goes.
+pub fn Board.lift_recusals(edit self) {
+  for edit seat in @seats {
+    if seat.status == :recused { seat.status = :waiting }
+    if seat.status == :recused_away { seat.status = :absent }
+  }
+}

@@ -1,10 +1,46 @@
 import json { Json }
 import ./board { Board, Seat }
-import ./bylaws { Bylaws, MajorityRule }
+import ./bylaws { Bylaws, MajorityRule, Outcome }
 import ./tally { Status }
 
 // One motion, under the bylaws in force for it. This is all that a link holds.
 pub data Vote is Json { motion: Text = "", board: Board, bylaws: Bylaws = Bylaws {} }
+
+// The vote as it goes on the record. Without a quorum, that's just as it stands.
+pub fn Vote.closed(self) -> Vote {
+  spec tally = @board.tally()
+  claim result.motion == @motion and result.bylaws == @bylaws
+  claim result.board.tally() == if @bylaws.has_quorum(tally) { tally.ending(0, 0) } else { tally }
+
+  // Closing a vote changes nobody's name or mark, and no vote that was cast.
+  claim result.board.seats.size == @board.seats.size
+  claim every i, was in @board.seats {
+    result.board.seats[i] == if was.status == :waiting and @bylaws.has_quorum(tally) {
+      Seat { ..was, status: :abstain }
+    } else {
+      was
+    }
+  }
+
+  var board = copy @board
+  if @bylaws.has_quorum(board.tally()) { board.abstain_the_rest() }
+  Vote { ..self, board }
+}
+
+// A motion in the minutes. Its result and its words are kept as they were written, so that not even
+// a later version of this page rewords them. `before` and `usual_majority` are for reopening it.
+pub data Recorded is Json {
+  outcome: Outcome,
+  paragraph: Text,
+  roll: Text? = none,
+  before: Vote,
+  usual_majority: MajorityRule? = none,
+}
+
+pub const max_recorded = 50
+
+// Each step of Undo has its own list, but they all share the motions in it.
+pub type Minutes = List<Frozen<Recorded>> where it.size <= max_recorded
 
 // Everything that the secretary has entered.
 pub data Meeting is Json {
@@ -13,6 +49,7 @@ pub data Meeting is Json {
   bylaws: Bylaws = Bylaws {},
   // The majority to go back to, while the one in `bylaws` is for this motion only.
   usual_majority: MajorityRule? = none,
+  minutes: Minutes = [],
 }
 
 pub fn Meeting.from_vote(vote: Vote) -> Meeting {
@@ -39,6 +76,34 @@ pub fn Meeting.set_one_off(edit self, is_one_off: Bool) {
   } else if @usual_majority.take() is some(remembered) {
     @bylaws.majority = remembered
   }
+}
+
+// Leaves the table ready for the next motion.
+pub fn Meeting.move_on(edit self) {
+  claim @motion == "" and @usual_majority is none and @minutes == old @minutes
+  claim @bylaws == Bylaws {
+    quorum: old @bylaws.quorum,
+    majority: old @usual_majority else old @bylaws.majority,
+  }
+
+  // No vote or recusal counts in the next motion, and whoever was in the room still is.
+  claim @board.seats.size == old @board.seats.size
+  claim every i, was in old @board.seats {
+    @board.seats[i] == Seat {
+      name: was.name,
+      status: match was.status {
+        :yes | :no | :abstain | :waiting | :recused => :waiting
+        :recused_away | :absent => :absent
+        :vacant => :vacant
+      },
+      guess: if was.guess == :standing { was.guess } else { none },
+    }
+  }
+
+  @motion = ""
+  @board.clear_votes()
+  @board.lift_recusals()
+  @set_one_off(false)
 }
 
 // The rings go seat by seat and the figures go by the tally, yet they count the same people.

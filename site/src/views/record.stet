@@ -15,7 +15,7 @@ action put_on_clipboard(text: Text) {
 }
 
 pub view Record() {
-  live paragraph = minutes.write(state.meeting)
+  live paragraph = minutes.write(state.meeting.vote())
 
   <section class="panel">
     <h2>"For the minutes"</h2>

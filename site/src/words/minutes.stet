@@ -3,7 +3,7 @@ must not panic  // This covers the rules that it imports too.
 
 import ../rules/bylaws { Bylaws }
 import ../rules/forecast { forecast, nothing_carries_without_a_quorum }
-import ../rules/meeting { Meeting }
+import ../rules/meeting { Vote }
 import ../rules/tally { Tally }
 import ./verdict { members, reading }
 
@@ -17,21 +17,21 @@ spec fn last_words(bylaws: Bylaws, tally: Tally) -> [u8] {
   }
 }
 
-pub fn write(meeting: Meeting) -> Text {
-  spec votes = meeting.board.tally()
-  claim result.bytes.ends_with(last_words(meeting.bylaws, votes))
+pub fn write(vote: Vote) -> Text {
+  spec votes = vote.board.tally()
+  claim result.bytes.ends_with(last_words(vote.bylaws, votes))
 
   // No motion goes on the record as carried without a quorum, or without the votes.
   claim if result.ends_with("The motion carried.") {
     votes.waiting == 0
-      and meeting.bylaws.has_quorum(votes)
-      and meeting.bylaws.majority.measure(votes).is_met()
+      and vote.bylaws.has_quorum(votes)
+      and vote.bylaws.majority.measure(votes).is_met()
   }
 
-  tally = meeting.board.tally()
-  title = if meeting.motion.is_blank() { "" } else { "Motion: “{meeting.motion.trim()}”. " }
-  paragraph = "{title}{attendance(tally)} {decision(meeting.bylaws, tally)}"
-  proof only_a_win_ends_as_carried(paragraph.bytes, meeting.bylaws, tally)
+  tally = vote.board.tally()
+  title = if vote.motion.is_blank() { "" } else { "Motion: “{vote.motion.trim()}”. " }
+  paragraph = "{title}{attendance(tally)} {decision(vote.bylaws, tally)}"
+  proof only_a_win_ends_as_carried(paragraph.bytes, vote.bylaws, tally)
   paragraph
 }
 

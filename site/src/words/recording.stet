@@ -1,0 +1,61 @@
+// Putting a motion on the record, and the minutes that follow.
+must not panic  // This covers the rules that it imports too.
+
+import ../rules/meeting { Meeting, Minutes, Recorded, max_recorded }
+import ./minutes
+import ./names { write_roll }
+
+// The current motion, as the minutes would have it.
+fn write_up(meeting: Meeting) -> Recorded {
+  spec bylaws = meeting.bylaws
+  spec tally = meeting.board.tally()
+  spec final = tally.ending(0, 0)
+  claim result.outcome == if bylaws.has_quorum(tally) { bylaws.outcome(final) } else { :void }
+  claim result.before == meeting.vote() and result.usual_majority == meeting.usual_majority
+
+  // The paragraph and the result beside it agree, and no motion is left unfinished.
+  claim result.paragraph.ends_with(match result.outcome {
+    :carries => "The motion carried."
+    :defeated => "The motion failed."
+    :void => "For want of a quorum, the motion was not decided."
+  })
+
+  // It's carried only with a quorum before and after the rest abstain, and on votes really cast.
+  claim if result.outcome == :carries {
+    bylaws.has_quorum(tally)
+      and bylaws.has_quorum(final)
+      and bylaws.majority.requirement.is_met(tally.yes, bylaws.majority.measure(final).denominator)
+  }
+
+  closed = meeting.vote().closed()
+  outcome = closed.bylaws.outcome(closed.board.tally())
+  Recorded {
+    outcome,
+    paragraph: minutes.write(closed),
+    roll: write_roll(closed.board, outcome != :void),
+    before: meeting.vote(),
+    usual_majority: meeting.usual_majority,
+  }
+}
+
+pub fn record(edit meeting: Meeting) {
+  require meeting.minutes.size < max_recorded
+
+  // The motion goes at the end, and those before it stay as they were.
+  claim meeting.minutes.size == old meeting.minutes.size + 1
+  claim every i, was in old meeting.minutes { meeting.minutes[i] == was }
+  claim meeting.minutes[meeting.minutes.size - 1].value == write_up(old meeting)
+
+  meeting.minutes.push(Frozen.of(write_up(meeting)))
+  meeting.move_on()
+}
+
+pub fn as_text(motions: Minutes) -> Text {
+  var entries = List<Text>()
+  for index, motion in motions {
+    roll = if motion.roll is some(line) { "\n{line}" } else { "" }
+    entries.push("{index + 1}. {motion.paragraph}{roll}")
+  }
+
+  entries.join("\n\n")
+}
