@@ -11,6 +11,7 @@ import ./views/boardroom { Boardroom }
 import ./views/bylaws_form { BylawsForm }
 import ./views/counts_form { CountsForm }
 import ./views/endings_map { EndingsMap }
+import ./views/minutes_list { MinutesList }
 import ./views/record { Record }
 import ./views/toolbar { Toolbar }
 import ./views/what_if { Departures, OtherWordings }
@@ -51,6 +52,7 @@ view Page() {
       <DimmedIfStale>
         <div class="what-if"><EndingsMap/><Departures/><OtherWordings/><Record/></div>
       </DimmedIfStale>
+      <MinutesList/>
     </main>
     <footer class="hint">
       "“Settled” means that nothing the members yet to vote could do, by voting or abstaining, would change the result. "

@@ -1,7 +1,7 @@
 import test_tabs { BrowserTab, css, open_tab }
 import ./examples
 import ./rules/counts { Field }
-import ./secretary { enter, mark, saved_meeting }
+import ./secretary { enter, mark, saved_meeting, score }
 
 with test_tabs
 
@@ -17,8 +17,6 @@ fn marked(tab: BrowserTab) -> List<Text> {
 
   labels
 }
-
-fn score(tab: BrowserTab) -> Text { tab.texts(css(".score > *")).join(", ") }
 
 test "a typed vote is marked as a guess, and is taken back before one that she recorded" {
   tab = open_tab("/")

@@ -67,6 +67,24 @@ pub fn call_roll(tab: BrowserTab, seat: Int, status: Str) {
   tab.click(css("[role=menuitemradio] span", text: status))
 }
 
+pub fn record(tab: BrowserTab) {
+  tab.click("Record this motion")
+  tab.click("Record it")
+}
+
+// What the open question says, below its heading.
+pub fn question(tab: BrowserTab) -> Text { tab.texts(css("dialog p")).join(" ") }
+
+// The result of each recorded motion, as the list shows it.
+pub fn results(tab: BrowserTab) -> List<Text> { tab.texts(css(".recorded .tag")) }
+
+pub fn copy_minutes(tab: BrowserTab) -> Text {
+  tab.click("Copy the minutes")
+  tab.copied() else panic("the minutes weren't copied")
+}
+
+pub fn score(tab: BrowserTab) -> Text { tab.texts(css(".score > *")).join(", ") }
+
 // Nothing is saved until the first change.
 pub fn saved_meeting(tab: BrowserTab) -> Meeting {
   text = tab.stored(:unsent, "meeting") else return examples.close_vote

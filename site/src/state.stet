@@ -8,6 +8,7 @@ import ./rules/counts { Counts }
 import ./rules/meeting { Meeting }
 import ./rules/tally { Status }
 import ./rules/threshold { Proportion, Requirement }
+import ./words/recording
 
 type TextField = motion | name(index: Int)
 
@@ -146,6 +147,11 @@ pub fn set_name(index: Int, name: Str) {
 pub fn clear_votes() {
   change(it => it.board.clear_votes())
   set_counts(Counts { ..@typed_counts, yes: 0, no: 0, abstain: 0 })
+}
+
+pub fn record() {
+  change(it => recording.record(edit it))
+  @set_aside.one_off = Proportion {}
 }
 
 // Undo doesn't outlast the tab, so she has to be asked before `open` when this is true.

@@ -2,6 +2,7 @@ import icons { Icon }
 import ../rules/counts { Field }
 import ../state
 import ./names { NamesButton }
+import ./record_button { RecordButton }
 import ./stepper { Stepper }
 
 pub view CountsForm() {
@@ -27,6 +28,7 @@ pub view CountsForm() {
   <p class="hint">
     "These numbers fill chairs by guessing. To say who did what, pick their chair."
   </p>
+  <RecordButton/>
 }
 
 view Group(title: Str, note: Str, fields: [Field]) {

@@ -4,7 +4,7 @@ import ../sharing
 import ../state
 import ../words/minutes
 
-action put_on_clipboard(text: Text) {
+pub action put_on_clipboard(text: Text) {
   queue if running
 
   if await Clipboard.write(text) {

@@ -1,8 +1,8 @@
 // What the members are called, and the roll that lists them.
 must not panic  // This covers the rules that it imports too.
 
-import ../rules/board { Board, Seat }
-import ../rules/roll { Group, listed }
+import ../rules/board { Board, Guess, Seat }
+import ../rules/roll { Group, has_names, listed }
 
 pub fn seat_name(seat: Seat, index: Int) -> Text {
   if seat.name.is_blank() or seat.status == :vacant { "Seat {index + 1}" } else { seat.name }
@@ -20,4 +20,38 @@ pub fn write_roll(board: Board, has_quorum: Bool) -> Text? {
   }
 
   if groups.is_empty() { none } else { groups.join(" ") }
+}
+
+// Sentences that say which guessed chairs keep names out of the roll. A guess goes unmentioned if
+// those names would be left out anyway, since confirming it would gain nothing.
+pub fn explain_gaps(board: Board, has_quorum: Bool) -> List<Text> {
+  if not has_names(board) { return ["No member has a name, so there would be no roll."] }
+
+  var sentences = List<Text>()
+  if guessed_chairs(board, :standing) is some(chairs) {
+    sentences.push(
+      "A guess about attendance, recusal or a vacancy keeps all names out of the record: {chairs}."
+    )
+  }
+
+  if has_quorum and guessed_chairs(board, :vote) is some(chairs) {
+    sentences.push("A guess about a vote keeps the voters’ names out of the record: {chairs}.")
+  }
+
+  if not sentences.is_empty() {
+    sentences.push("You can confirm each state under Names first.")
+  }
+
+  sentences
+}
+
+fn guessed_chairs(board: Board, guess: Guess) -> Text? {
+  var chairs = List<Text>()
+  for index, seat in board.seats {
+    if seat.guess != guess { continue }
+    is_named = not seat.name.is_blank() and seat.status != :vacant
+    chairs.push(if is_named { "{seat.name.trim()}’s chair" } else { seat_name(seat, index) })
+  }
+
+  if chairs.is_empty() { none } else { chairs.join(", ") }
 }

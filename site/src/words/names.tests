@@ -39,3 +39,22 @@ test "a guess at any one chair keeps out every vote, or the whole roll" {
 test "there's no roll if no member has a name, even if a vacant chair has one" {
   expect write_roll(Board { seats: [chairs[1], chairs[3], chairs[7]] }, true) is none
 }
+
+test "every guess that keeps names out is listed, named or not, and no other" {
+  var board = Board { seats: chairs }
+  expect explain_gaps(board, true).is_empty()
+
+  for index in [2, 3] { board.seats[index].guess = Guess.vote }
+  votes = "A guess about a vote keeps the voters’ names out of the record: Ada’s chair, Seat 4."
+  advice = "You can confirm each state under Names first."
+  expect explain_gaps(board, true) == [votes, advice] and explain_gaps(board, false).is_empty()
+
+  for index in [1, 4, 7] { board.seats[index].guess = Guess.standing }
+  all = "A guess about attendance, recusal or a vacancy keeps all names out of the record: "
+    + "Seat 2, Cy’s chair, Seat 8."
+  expect explain_gaps(board, true) == [all, votes, advice]
+  expect explain_gaps(board, false) == [all, advice]
+
+  expect explain_gaps(Board { seats: [board.seats[3]] }, true)
+    == ["No member has a name, so there would be no roll."]
+}

@@ -1,9 +1,17 @@
 // Putting a motion on the record, and the minutes that follow.
 must not panic  // This covers the rules that it imports too.
 
+import ../rules/bylaws { Outcome }
 import ../rules/meeting { Meeting, Minutes, Recorded, max_recorded }
 import ./minutes
-import ./names { write_roll }
+import ./names { explain_gaps, write_roll }
+import ./verdict { members }
+
+pub table result_label(outcome: Outcome) -> Str {
+  :carries  => "Carried"
+  :defeated => "Failed"
+  :void     => "No quorum"
+}
 
 // The current motion, as the minutes would have it.
 fn write_up(meeting: Meeting) -> Recorded {
@@ -36,6 +44,30 @@ fn write_up(meeting: Meeting) -> Recorded {
     before: meeting.vote(),
     usual_majority: meeting.usual_majority,
   }
+}
+
+// What recording the current motion would do, for the question that's asked first.
+pub fn preview(meeting: Meeting) -> Text {
+  tally = meeting.board.tally()
+  outcome = write_up(meeting).outcome
+  abstainers = tally.waiting - meeting.vote().closed().board.tally().waiting
+  score = "with {tally.yes} for and {tally.no} against"
+
+  var sentences: List<Text> = [
+    match outcome {
+      :carries => "The motion would carry, {score}."
+      :defeated => "The motion would fail, {score}."
+      :void => "There would be no quorum, so the motion would not be decided."
+    },
+    if abstainers == 0 {
+      "Nobody would become an abstainer."
+    } else {
+      "{members(abstainers)} yet to vote would be recorded as abstaining."
+    },
+  ]
+
+  sentences.append(explain_gaps(meeting.board, outcome != :void))
+  sentences.join(" ")
 }
 
 pub fn record(edit meeting: Meeting) {

@@ -1,0 +1,177 @@
+// A meeting of several motions.
+import test_tabs { BrowserTab, css, open_tab, role, wait }
+import ./examples
+import ./secretary {
+  call_roll, copy_minutes, enter, mark, question, record, results, saved_meeting, score,
+}
+
+with test_tabs
+
+const box = "For this motion only"
+
+const attendance = "Present: Amara, Bao, Carmen, Dmitri, Esi, Farid, Greta, Hiro, Imani, Jonas. "
+  + "Absent: Kavya, Luis."
+
+const first = "1. Motion: “Relicense the compiler under Apache 2.0”. "
+  + "Present: 10 of the 12 members in office. Recused: 1, with 1 in the room. "
+  + "A quorum required 7, and 10 counted toward it. "
+  + "The vote was 6 for, 2 against and 1 abstaining, with 5 required to carry. The motion carried.\n"
+  + "{attendance} Recused: Jonas. For: Amara, Bao, Carmen, Dmitri, Greta, Hiro. "
+  + "Against: Esi, Farid. Abstaining: Imani."
+
+const second = "2. Motion: “Add term limits”. Present: 10 of the 12 members in office. "
+  + "A quorum required 7, and 10 counted toward it. "
+  + "The vote was 7 for, 3 against and 0 abstaining, with 8 required to carry. The motion failed.\n"
+  + attendance
+
+fn after_one_motion() -> BrowserTab {
+  tab = open_tab("/")
+  mark(tab, "Greta: Yet to vote", "Yes")
+  mark(tab, "Hiro: Yet to vote", "Yes")
+  mark(tab, "Imani: Yet to vote", "Abstained")
+  record(tab)
+  tab
+}
+
+fn after_two_motions() -> BrowserTab {
+  tab = after_one_motion()
+  tab.type("Motion", "Add term limits")
+  tab.click(box)
+  tab.click("Majority: at least")
+  tab.click("Majority: 2/3")
+  tab.type("Majority: share of", "of the members in office")
+  tab.reload()
+  enter(tab, "Yes", "7")
+  enter(tab, "No", "3")
+  record(tab)
+  tab
+}
+
+// The majority as its form shows it.
+fn majority(tab: BrowserTab) -> Text {
+  comparison = tab.texts(css("[aria-label='Majority: kind of threshold'] [aria-pressed=true]"))[0]
+  "{comparison} {tab.value("Majority: fraction")} {tab.value("Majority: share of")}"
+}
+
+fn marks(tab: BrowserTab) -> Int { tab.count(css(".place .guess")) }
+
+test "a recorded motion names everyone, and the next starts afresh" {
+  tab = after_one_motion()
+  expect tab.value("Motion") == "" and score(tab) == "0–0, 10 yet to vote"
+  expect tab.is_visible("Jonas: Yet to vote")
+  expect copy_minutes(tab) == first
+  expect "1. {tab.texts(css(".recorded li p")).join("\n")}" == first
+}
+
+test "a majority for one motion decides it, and then gives way to the usual one" {
+  tab = after_two_motions()
+  expect majority(tab) == "more than 1/2 cast" and not tab.is_checked(box) and marks(tab) == 0
+  expect copy_minutes(tab) == "{first}\n\n{second}"
+}
+
+test "later names and absences leave the earlier motions as they were" {
+  tab = after_two_motions()
+  tab.click("Names")
+  tab.type("Seat 1", "Ada")
+  tab.type("Seat 6", "")
+  tab.click("Done")
+  for name in ["Bao", "Carmen", "Dmitri", "Esi"] { mark(tab, "{name}: Yet to vote", "Absent") }
+  tab.click("Record this motion")
+  expect question(tab)
+    == "There would be no quorum, so the motion would not be decided. Nobody would become an abstainer."
+  tab.click("Record it")
+  tab.reload()
+
+  expect copy_minutes(tab)
+    == "{first}\n\n{second}\n\n3. Present: 6 of the 12 members in office. "
+      + "A quorum required 7, and 6 counted toward it. For want of a quorum, the motion was not decided.\n"
+      + "Present: Ada, Seat 6, Greta, Hiro, Imani, Jonas. Absent: Bao, Carmen, Dmitri, Esi, Kavya, Luis."
+  expect tab.texts(css(".recorded h3")) == ["Motion 1", "Motion 2", "Motion 3"]
+  expect results(tab) == ["Carried", "Failed", "No quorum"]
+}
+
+test "the question warns when those yet to vote would break the quorum by abstaining" {
+  tab = open_tab("/")
+  tab.click("Examples")
+  tab.click("Abstaining to break the quorum")
+  before = saved_meeting(tab)
+  tab.click("Record this motion")
+  expect question(tab)
+    == "There would be no quorum, so the motion would not be decided. "
+      + "5 members yet to vote would be recorded as abstaining."
+  tab.click("Not yet")
+  expect saved_meeting(tab) == before and results(tab).is_empty()
+
+  record(tab)
+  expect copy_minutes(tab).ends_with(
+    "A quorum required 7, and 4 counted toward it. For want of a quorum, the motion was not decided.\n"
+      + "Present: Amara, Bao, Carmen, Dmitri, Esi, Farid, Greta, Hiro, Imani. Absent: Jonas, Kavya, Luis."
+  )
+}
+
+test "a guess about attendance keeps the names out, until it's confirmed" {
+  tab = open_tab("/")
+  enter(tab, "Present", "11")
+  tab.click("Record this motion")
+  expect question(tab).contains("keeps all names out of the record: Luis’s chair.")
+  tab.click("Record it")
+  expect copy_minutes(tab).lines().size == 1 and tab.count(css(".roll")) == 0
+  expect tab.is_visible("Luis: Yet to vote (a guess)")
+
+  tab.click("Undo")
+  tab.click("Names")
+  call_roll(tab, 12, "Yet to vote")
+  call_roll(tab, 10, "Recused and absent")
+  tab.click("Done")
+  record(tab)
+  expect tab.is_visible("Jonas: Absent") and score(tab) == "0–0, 10 yet to vote"
+  expect copy_minutes(tab)
+    == "1. Motion: “Relicense the compiler under Apache 2.0”. Present: 10 of the 12 members in office. "
+      + "Recused: 1, with 0 in the room. A quorum required 7, and 10 counted toward it. "
+      + "The vote was 4 for, 2 against and 4 abstaining, with 4 required to carry. The motion carried.\n"
+      + "Present: Amara, Bao, Carmen, Dmitri, Esi, Farid, Greta, Hiro, Imani, Luis. "
+      + "Absent: Jonas, Kavya. Recused: Jonas. For: Amara, Bao, Carmen, Dmitri. Against: Esi, Farid. "
+      + "Abstaining: Greta, Hiro, Imani, Luis."
+}
+
+// Safari's press leaves the focus in the field.
+fn press_record(tab: BrowserTab, is_safari: Bool) {
+  if is_safari {
+    tab.fire_event("Record this motion", "click")
+  } else {
+    tab.click("Record this motion")
+  }
+}
+
+test "counts that don't add up are refused, and a count that's still in its field is recorded" {
+  is_safari = each(false, true)
+  tab = open_tab("/")
+  tab.click("New")
+  if each(false, true) { enter(tab, "Yes", "8") } else { tab.type(role(:field, "Yes"), "8") }
+  press_record(tab, is_safari)
+  expect not tab.is_visible("Record it") and results(tab).is_empty()
+  expect tab.is_visible(
+    "The motion wasn’t recorded. These numbers don’t add up. "
+      + "There are more votes and abstentions (8) than members present who may vote (7)."
+  )
+
+  enter(tab, "Yes", "4")
+  tab.type(role(:field, "No"), "3")
+  press_record(tab, is_safari)
+  expect question(tab).starts_with("The motion would carry, with 4 for and 3 against. Nobody")
+  tab.click("Record it")
+  expect copy_minutes(tab)
+    == "1. Present: 7 of the 7 members in office. A quorum required 4, and 7 counted toward it. "
+      + "The vote was 4 for, 3 against and 0 abstaining, with 4 required to carry. The motion carried."
+}
+
+test "a vote that another tab changes while she's asked isn't recorded unseen" {
+  (tab, other) = (open_tab("/"), open_tab("/"))
+  tab.click("Record this motion")
+  if each(false, true) { enter(other, "No", "5") } else { record(other) }
+  wait(1s)
+  theirs = saved_meeting(other)
+  tab.click("Record it")
+  expect saved_meeting(tab) == theirs
+  expect tab.is_visible("The motion wasn’t recorded. The meeting changed while you were asked.")
+}
