@@ -2,8 +2,10 @@
 import test_tabs { BrowserTab, css, open_tab, role, wait }
 import ./examples
 import ./secretary {
-  call_roll, copy_minutes, enter, mark, question, record, results, saved_meeting, score,
+  call_roll, copy_minutes, enter, mark, question, record, reopen, results, saved_meeting, score,
+  shown_counts,
 }
+import ./rules/meeting { Meeting }
 
 with test_tabs
 
@@ -107,6 +109,9 @@ test "the question warns when those yet to vote would break the quorum by abstai
     "A quorum required 7, and 4 counted toward it. For want of a quorum, the motion was not decided.\n"
       + "Present: Amara, Bao, Carmen, Dmitri, Esi, Farid, Greta, Hiro, Imani. Absent: Jonas, Kavya, Luis."
   )
+
+  reopen(tab)
+  expect score(tab) == "3–1, 5 yet to vote" and saved_meeting(tab) == before
 }
 
 test "a guess about attendance keeps the names out, until it's confirmed" {
@@ -174,4 +179,90 @@ test "a vote that another tab changes while she's asked isn't recorded unseen" {
   tab.click("Record it")
   expect saved_meeting(tab) == theirs
   expect tab.is_visible("The motion wasn’t recorded. The meeting changed while you were asked.")
+}
+
+test "a reopened motion comes back with its votes, its marks and its own majority" {
+  set_time_limit(120s)
+  tab = after_two_motions()
+  tab.reload()
+  reopen(tab)
+  expect results(tab) == ["Carried"] and tab.value("Motion") == "Add term limits"
+  expect score(tab) == "7–3, yes to no" and marks(tab) == 10
+  expect majority(tab) == "at least 2/3 in_office" and tab.is_checked(box)
+
+  enter(tab, "No", "2")
+  enter(tab, "Yes", "8")
+  record(tab)
+  expect tab.texts(css(".recorded li:nth-child(2) p"))[0].ends_with(
+    "The vote was 8 for, 2 against and 0 abstaining, with 8 required to carry. The motion carried."
+  )
+  expect majority(tab) == "more than 1/2 cast"
+
+  tab.click("Undo")
+  expect results(tab) == ["Carried"] and score(tab) == "8–2, yes to no" and tab.is_checked(box)
+}
+
+test "reopening asks, drops counts that don't add up, and is one step of Undo" {
+  tab = open_tab("/")
+  record(tab)
+  tab.click("Quorum: 3/4")
+  later = saved_meeting(tab)
+  enter(tab, "Yes", "20")
+  tab.click("Reopen")
+  tab.click("Leave it")
+  expect saved_meeting(tab) == later and shown_counts(tab) == "13 1 10 0 0 20 0 0"
+
+  reopen(tab)
+  expect saved_meeting(tab) == examples.close_vote and shown_counts(tab) == "13 1 10 1 0 4 2 0"
+  tab.click("Undo")
+  expect saved_meeting(tab) == later
+}
+
+test "a reopened motion's fixed number still has its own fraction to go back to" {
+  tab = open_tab("/")
+  tab.click(box)
+  tab.click("Majority: 3/4")
+  tab.click("Majority: a number")
+  record(tab)
+  tab.click("Majority: 1/3")
+  tab.click("Majority: a number")
+  record(tab)
+
+  for fraction in ["1/3", "3/4"] {
+    reopen(tab)
+    tab.click("Majority: more than")
+    expect tab.value("Majority: fraction") == fraction
+  }
+}
+
+test "clearing the minutes asks, removes nothing else, and is one step of Undo" {
+  set_time_limit(120s)
+  tab = after_two_motions()
+  tab.type("Motion", "Adjourn")
+  tab.click(box)
+  mark(tab, "Bao: Yet to vote", "Recused")
+  before = saved_meeting(tab)
+  tab.click("Clear the minutes")
+  expect question(tab).starts_with("2 recorded motions would go.")
+  tab.click("Keep them")
+  expect saved_meeting(tab) == before
+
+  tab.click("Clear the minutes")
+  tab.click("Clear them")
+  expect results(tab).is_empty() and saved_meeting(tab) == Meeting { ..before, minutes: [] }
+  tab.click("Undo")
+  expect copy_minutes(tab) == "{first}\n\n{second}"
+}
+
+test "her yes doesn't take away a motion that another tab recorded while she was asked" {
+  (button, accept) = each(("Reopen", "Reopen it"), ("Clear the minutes", "Clear them"))
+  (tab, other) = (open_tab("/"), open_tab("/"))
+  record(tab)
+  wait(1s)
+  tab.click(button)
+  record(other)
+  wait(1s)
+  tab.click(accept)
+  expect results(tab) == ["Carried", "Failed"]
+  expect tab.is_visible("Nothing was done, since the minutes changed while you were asked.")
 }

@@ -72,6 +72,11 @@ pub fn record(tab: BrowserTab) {
   tab.click("Record it")
 }
 
+pub fn reopen(tab: BrowserTab) {
+  tab.click("Reopen")
+  tab.click("Reopen it")
+}
+
 // What the open question says, below its heading.
 pub fn question(tab: BrowserTab) -> Text { tab.texts(css("dialog p")).join(" ") }
 

@@ -22,8 +22,11 @@ pub data SetAside {
 
 pub var set_aside = SetAside {}
 
+// What was set aside as each of the latest motions was recorded in this tab, for Reopen.
+var set_aside_earlier = List<SetAside>()
+
 // What Undo brings back.
-data Snapshot { meeting: Meeting, set_aside: SetAside }
+data Snapshot { meeting: Meeting, set_aside: SetAside, set_aside_earlier: List<SetAside> }
 var history = History<Snapshot>.new()
 
 // Where the latest change was typed, if it was.
@@ -53,6 +56,7 @@ pub live can_redo = @history.can_redo()
 // Undoing this tab's steps would now erase the other tab's work.
 fn follow_other_tab() {
   @history.clear()
+  @set_aside_earlier.clear()
   forget_typing()
 }
 
@@ -70,11 +74,12 @@ fn set_unfinished(counts: Counts?) {
   @draft = none
 }
 
-fn snapshot() -> Snapshot { Snapshot { meeting: @meeting, set_aside: @set_aside } }
+fn snapshot() -> Snapshot { Snapshot { meeting: @meeting, set_aside: @set_aside, set_aside_earlier: @set_aside_earlier } }
 
 fn restore(restored: Snapshot) {
   @saved.set(restored.meeting)
   @set_aside = restored.set_aside
+  @set_aside_earlier = restored.set_aside_earlier
   forget_typing()
 }
 
@@ -151,7 +156,19 @@ pub fn clear_votes() {
 
 pub fn record() {
   change(it => recording.record(edit it))
+  @set_aside_earlier.push(@set_aside)
   @set_aside.one_off = Proportion {}
+}
+
+pub fn reopen() {
+  set_unfinished(none)
+  change(it => it.reopen())
+  @set_aside = @set_aside_earlier.pop() else SetAside {}
+}
+
+pub fn clear_minutes() {
+  change(it => it.minutes = [])
+  @set_aside_earlier.clear()
 }
 
 // Undo doesn't outlast the tab, so she has to be asked before `open` when this is true.
@@ -164,4 +181,5 @@ pub fn open(other: Meeting) {
   if other == @meeting { return }
   change(it => it = other)
   @set_aside = SetAside {}
+  @set_aside_earlier.clear()
 }

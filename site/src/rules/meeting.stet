@@ -106,6 +106,20 @@ pub fn Meeting.move_on(edit self) {
   @set_one_off(false)
 }
 
+// Takes the last recorded motion off the list, and puts it in place of the current one.
+pub fn Meeting.reopen(edit self) {
+  require not @minutes.is_empty()
+  claim @minutes.size == old @minutes.size - 1
+  claim every i, motion in @minutes { motion == (old @minutes)[i] }
+
+  last = @minutes.pop() else panic("there's a recorded motion")
+  self = Meeting {
+    ..Meeting.from_vote(last.before),
+    usual_majority: last.usual_majority,
+    minutes: @minutes,
+  }
+}
+
 // The rings go seat by seat and the figures go by the tally, yet they count the same people.
 pub proof fn the_rings_match_the_figures(board: Board, bylaws: Bylaws) {
   spec quorum = bylaws.quorum.measure(board.tally())

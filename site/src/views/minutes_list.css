@@ -11,6 +11,7 @@ li {
 }
 
 header { display: flex; flex-wrap: wrap; gap: 0.25rem 0.6rem; align-items: center; }
+header button { margin-inline-start: auto; }
 h3 { margin: 0; font-size: 1rem; }
 li p { margin: 0; font: 1.05rem / 1.55 var(--font-heading); overflow-wrap: anywhere; }
 li .roll { color: var(--muted-foreground); font-size: 0.97rem; }

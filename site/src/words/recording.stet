@@ -13,6 +13,10 @@ pub table result_label(outcome: Outcome) -> Str {
   :void     => "No quorum"
 }
 
+pub fn count_motions(motions: Minutes) -> Text {
+  motions.size.with_noun("recorded motion", "recorded motions")
+}
+
 // The current motion, as the minutes would have it.
 fn write_up(meeting: Meeting) -> Recorded {
   spec bylaws = meeting.bylaws
@@ -78,8 +82,17 @@ pub fn record(edit meeting: Meeting) {
   claim every i, was in old meeting.minutes { meeting.minutes[i] == was }
   claim meeting.minutes[meeting.minutes.size - 1].value == write_up(old meeting)
 
+  // Reopening it would bring back everything just as it stood.
+  claim reopened(meeting) == old meeting
+
   meeting.minutes.push(Frozen.of(write_up(meeting)))
   meeting.move_on()
+}
+
+spec fn reopened(meeting: Meeting) -> Meeting {
+  var earlier = copy meeting
+  earlier.reopen()
+  earlier
 }
 
 pub fn as_text(motions: Minutes) -> Text {
