@@ -2,8 +2,8 @@
 import test_tabs { BrowserTab, css, open_tab, role, wait }
 import ./examples
 import ./secretary {
-  call_roll, copy_minutes, enter, mark, question, record, reopen, results, saved_meeting, score,
-  shown_counts,
+  call_roll, copy_link, copy_minutes, enter, link_to, mark, question, record, reopen, results,
+  saved_meeting, score, shown_counts,
 }
 import ./rules/meeting { Meeting }
 
@@ -255,7 +255,8 @@ test "clearing the minutes asks, removes nothing else, and is one step of Undo" 
 }
 
 test "her yes doesn't take away a motion that another tab recorded while she was asked" {
-  (button, accept) = each(("Reopen", "Reopen it"), ("Clear the minutes", "Clear them"))
+  (button, accept) =
+    each(("Reopen", "Reopen it"), ("Clear the minutes", "Clear them"), ("New", "Open it"))
   (tab, other) = (open_tab("/"), open_tab("/"))
   record(tab)
   wait(1s)
@@ -265,4 +266,24 @@ test "her yes doesn't take away a motion that another tab recorded while she was
   tab.click(accept)
   expect results(tab) == ["Carried", "Failed"]
   expect tab.is_visible("Nothing was done, since the minutes changed while you were asked.")
+}
+
+test "a link holds no recorded motions, and says how many it would replace, as New does" {
+  set_time_limit(120s)
+  tab = after_two_motions()
+  before = saved_meeting(tab)
+  link = copy_link(tab)
+  for address in [link, link_to(before)] {
+    other = open_tab(address, browser: "other")
+    expect score(other) == "0–0, 10 yet to vote" and results(other).is_empty()
+    other.close()
+  }
+
+  tab.visit(link)
+  expect question(tab).ends_with(" 2 recorded motions would go too.")
+  tab.click("Keep mine")
+  tab.click("New")
+  expect question(tab).ends_with(" 2 recorded motions would go too.")
+  tab.click("Keep mine")
+  expect saved_meeting(tab) == before
 }

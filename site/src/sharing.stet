@@ -7,6 +7,7 @@ import widgets/dialog
 import widgets/toasts
 import ./rules/meeting { Meeting, Vote }
 import ./state
+import ./words/recording { with_loss }
 
 pub fn link() -> Text {
   (address, _) = router.url.cut('#')
@@ -51,7 +52,9 @@ pub view IncomingLink() {
       on.close={forget_link()}
     >
       <h2>"Open the meeting in this link?"</h2>
-      <p>"It will replace the one that’s saved in this browser."</p>
+      <p>
+        {with_loss("It will replace the one that’s saved in this browser.", state.meeting.minutes)}
+      </p>
       <div class="confirm-buttons">
         <button on.click={forget_link()}>"Keep mine"</button>
         <button class="primary" on.click={open(offered)}>"Open it"</button>

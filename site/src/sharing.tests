@@ -1,6 +1,6 @@
 import test_tabs { open_tab }
 import ./examples
-import ./secretary { headline, reasons, saved_meeting, shown_counts }
+import ./secretary { headline, reasons, results, saved_meeting, shown_counts }
 
 with test_tabs
 
@@ -105,5 +105,6 @@ test "a meeting that the first version saved or linked opens with the same verdi
   for tab in [saved, open_tab("/#{codec.base64_url(text)}", browser: "other")] {
     expect headline(tab) == verdict and reasons(tab)[0] == position
     expect saved_meeting(tab).board.seats.all(seat => seat.guess is none)
+    expect results(tab).is_empty() and not tab.is_checked("For this motion only")
   }
 }

@@ -1,22 +1,19 @@
 import icons { Icon }
-import widgets/dialog
 import widgets/menus
 import widgets/toasts
 import ../examples
 import ../rules/meeting { Meeting }
 import ../state
+import ../words/recording { with_loss }
+import ./ask { agrees }
 
 action open(other: Meeting) {
   skip if running
 
   if state.would_lose_work(other) {
-    is_wanted = await dialog.confirm(
-      "Open another meeting?",
-      detail: "It will replace the names, bylaws and votes that are saved in this browser.",
-      accept: "Open it",
-      decline: "Keep mine",
-    )
-
+    warning = "It will replace the names, bylaws and votes that are saved in this browser."
+    detail = with_loss(warning, state.meeting.minutes)
+    is_wanted = await agrees("Open another meeting?", detail, "Open it", "Keep mine")
     if not is_wanted { return }
   }
 

@@ -1,9 +1,9 @@
 import test_tabs { BrowserTab, css, open_tab, role }
-import ../secretary { enter, link_to, mark, saved_meeting, shown_counts }
+import ../secretary { enter, link_to, mark, question, record, saved_meeting, shown_counts }
 
 with test_tabs
 
-type Work = motion | name | vote | bylaw | unfinished_count
+type Work = motion | name | vote | bylaw | unfinished_count | one_off | minutes
 type Opener = new_button | example | link
 
 fn do_work(tab: BrowserTab, work: Work) {
@@ -17,6 +17,8 @@ fn do_work(tab: BrowserTab, work: Work) {
     :vote => mark(tab, "Hiro: Yet to vote", "No")
     :bylaw => tab.click("Quorum: 2/3")
     :unfinished_count => enter(tab, "Seats", "9")
+    :one_off => tab.click("For this motion only")
+    :minutes => record(tab)
   }
 }
 
@@ -64,4 +66,14 @@ test "a meeting that she hasn't touched is replaced without a question" {
   _ = ask_for_another(tab, first)
   other = ask_for_another(tab, second)
   expect saved_meeting(tab) == other and not tab.is_visible("Keep mine")
+}
+
+test "a recorded motion is counted in the question, even if the table is as New would leave it" {
+  opener = each(Opener.all)
+  tab = open_tab("/")
+  tab.click("New")
+  record(tab)
+  expect saved_meeting(tab).vote() == examples.blank.vote()
+  _ = ask_for_another(tab, opener)
+  expect question(tab).ends_with("saved in this browser. 1 recorded motion would go too.")
 }

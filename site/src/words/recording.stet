@@ -17,6 +17,11 @@ pub fn count_motions(motions: Minutes) -> Text {
   motions.size.with_noun("recorded motion", "recorded motions")
 }
 
+// Adds to the warning that another meeting will replace this one.
+pub fn with_loss(warning: Str, motions: Minutes) -> Text {
+  if motions.is_empty() { warning } else { "{warning} {count_motions(motions)} would go too." }
+}
+
 // The current motion, as the minutes would have it.
 fn write_up(meeting: Meeting) -> Recorded {
   spec bylaws = meeting.bylaws
