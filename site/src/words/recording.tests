@@ -1,5 +1,7 @@
+import ../clerk
 import ../rules/board { Board, Guess, Seat }
 import ../rules/bylaws { Bylaws, MajorityRule, QuorumRule }
+import ../rules/samples { Few, SampleBylaws }
 import ../rules/tally { Status }
 
 fn meeting_of(statuses: [Status]) -> Meeting {
@@ -50,4 +52,31 @@ test "a motion is decided by its own majority, and the next by the usual one" {
   record(edit meeting)
   expect meeting.minutes[0].outcome == :defeated
   expect meeting.bylaws == Bylaws {} and not meeting.is_one_off()
+}
+
+type Others = List<(Status, Bool)> where it.size <= 6
+type Guesses = List<(u8, Guess)> where it.size <= 2
+
+// The voters are there so that most of these meetings have a quorum.
+test "a motion is written up as the clerk would" (
+  rules: SampleBylaws,
+  others: Others,
+  yes: Few,
+  waiting: Few,
+  guesses: Guesses,
+) {
+  var seats = List<Seat>()
+  for index, (status, is_named) in others {
+    seats.push(Seat { name: if is_named { "M{index}" } else { "" }, status })
+  }
+
+  seats += List.filled(1 + yes, Seat { status: :yes })
+    + List.filled(waiting, Seat { status: :waiting })
+  for (place, guess) in guesses { seats[place % seats.size].guess = guess }
+  var meeting = Meeting { board: Board { seats }, bylaws: rules.bylaws() }
+  expected = clerk.write_up(meeting)
+
+  record(edit meeting)
+  expect as_text(meeting.minutes) == "1. {expected.lines.join("\n")}"
+  expect result_label(meeting.minutes[0].outcome) == expected.result
 }
