@@ -46,8 +46,13 @@ pub live meeting = @saved.value
 pub live is_save_unreadable = @saved.is_unreadable
 pub live bylaws = @meeting.bylaws
 pub live tally = @meeting.board.tally()
-pub live majority_set_aside =
-  if @meeting.is_one_off() { @set_aside.one_off } else { @set_aside.majority }
+
+pub live majority_set_aside = if @meeting.is_one_off() {
+  @set_aside.one_off
+} else {
+  @set_aside.majority
+}
+
 pub live typed_counts = @unfinished else Counts.from_tally(@tally)
 pub live mismatch = @typed_counts.mismatch()
 pub live can_undo = @history.can_undo() or @unfinished is not none
@@ -74,7 +79,9 @@ fn set_unfinished(counts: Counts?) {
   @draft = none
 }
 
-fn snapshot() -> Snapshot { Snapshot { meeting: @meeting, set_aside: @set_aside, set_aside_earlier: @set_aside_earlier } }
+fn snapshot() -> Snapshot {
+  Snapshot { meeting: @meeting, set_aside: @set_aside, set_aside_earlier: @set_aside_earlier }
+}
 
 fn restore(restored: Snapshot) {
   @saved.set(restored.meeting)

@@ -15,11 +15,12 @@ pub fn Vote.closed(self) -> Vote {
   // Closing a vote changes nobody's name or mark, and no vote that was cast.
   claim result.board.seats.size == @board.seats.size
   claim every i, was in @board.seats {
-    result.board.seats[i] == if was.status == :waiting and @bylaws.has_quorum(tally) {
-      Seat { ..was, status: :abstain }
-    } else {
-      was
-    }
+    result.board.seats[i]
+      == if was.status == :waiting and @bylaws.has_quorum(tally) {
+        Seat { ..was, status: :abstain }
+      } else {
+        was
+      }
   }
 
   var board = copy @board
@@ -137,7 +138,7 @@ pub proof fn the_rings_match_the_figures(board: Board, bylaws: Bylaws) {
   count_by_status(board.seats, status => bylaws.majority.role(status) != :left_out)
 }
 
-proof fn count_by_status(seats: [Seat], is_counted: fn(Status) -> Bool) {
+pub proof fn count_by_status(seats: [Seat], is_counted: fn(Status) -> Bool) {
   claim seats.count(seat => is_counted(seat.status))
     == Status.all.sum(status => if is_counted(status) {
       seats.count(seat => seat.status == status)

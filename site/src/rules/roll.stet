@@ -1,5 +1,6 @@
 // Whom the minutes may name, and under which headings.
 import ./board { Board, Seat }
+import ./meeting { count_by_status }
 import ./tally { Status, Tally }
 
 pub table Group | label: Str   | is_vote: Bool {
@@ -53,9 +54,12 @@ pub fn listed(board: Board, has_quorum: Bool, group: Group) -> List<Int> {
   var found = List<Int>()
   if not is_given(board, has_quorum, group) { return found }
   for index, seat in board.seats {
+    invariant found.size == board.seats[..index].count(it => group.takes(it.status))
+
     if group.takes(seat.status) { found.push(index) }
   }
 
+  proof count_by_status(board.seats, status => group.takes(status))
   found
 }
 

@@ -37,7 +37,9 @@ pub view MinutesList() {
   <section class="panel recorded" tabindex="-1">
     <h2>"The minutes"</h2>
     if @motions.is_empty() {
-      <p class="hint">"Nothing is recorded yet. When a vote is over, press “Record this motion”."</p>
+      <p class="hint">
+        "Nothing is recorded yet. When a vote is over, press “Record this motion”."
+      </p>
     } else {
       <ol>
         for index, motion in @motions key index {

@@ -49,4 +49,6 @@ fn obstacle() -> Text? {
   state.mismatch.map(it => "These numbers don’t add up. {verdict.explain_mismatch(it)}")
 }
 
-fn refuse(reason: Str) { toasts.show("The motion wasn’t recorded. {reason}", kind: :error) }
+fn refuse(reason: Str) {
+  toasts.show("The motion wasn’t recorded. {reason}", kind: :error)
+}

@@ -4,7 +4,7 @@ must not panic  // This covers the rules that it imports too.
 import ../rules/board { Board, Guess, Seat }
 import ../rules/roll { Group, has_names, listed }
 
-pub fn seat_name(seat: Seat, index: Int) -> Text {
+pub fn seat_name(seat: Seat, index: Size) -> Text {
   if seat.name.is_blank() or seat.status == :vacant { "Seat {index + 1}" } else { seat.name }
 }
 
