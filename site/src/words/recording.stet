@@ -88,12 +88,19 @@ pub fn record(edit meeting: Meeting) {
   claim meeting.minutes.size == old meeting.minutes.size + 1
   claim every i, was in old meeting.minutes { meeting.minutes[i] == was }
   claim meeting.minutes[meeting.minutes.size - 1].value == write_up(old meeting)
+  claim meeting == Meeting { ..moved_on(old meeting), minutes: meeting.minutes }
 
   // Reopening it would bring back everything just as it stood.
   claim reopened(meeting) == old meeting
 
   meeting.minutes.push(Frozen.of(write_up(meeting)))
   meeting.move_on()
+}
+
+spec fn moved_on(meeting: Meeting) -> Meeting {
+  var next = copy meeting
+  next.move_on()
+  next
 }
 
 spec fn reopened(meeting: Meeting) -> Meeting {
