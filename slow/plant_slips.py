@@ -94,6 +94,23 @@ SLIPS = [
      "typed_in\n  @draft = none\n", "typed_in\n", "typing.tests"),
     ("a minimum follows her into another meeting", "state.stet",
      "  @set_aside = SetAside {}\n", "", "views/requirement_form.tests"),
+
+    # Each of these would put something false in the minutes, or lose what's in them.
+    ("recording: a recusal counts in the next motion", "rules/meeting.stet",
+     "  @board.lift_recusals()\n", "", PROVE),
+    ("recording: the usual majority decides a one-off motion", "words/recording.stet",
+     "  meeting.minutes.push(", "  meeting.set_one_off(false)\n  meeting.minutes.push(", PROVE),
+    ("recording: members abstain in a room with no quorum", "rules/meeting.stet",
+     "if @bylaws.has_quorum(board.tally()) { board.abstain_the_rest() }",
+     "board.abstain_the_rest()", PROVE),
+    ("recording: a nameless guess doesn't hold back the voters", "rules/roll.stet",
+     "seat => seat.is_guess()", 'seat => seat.is_guess() and seat.name != ""', PROVE),
+    ("recording: the roll is taken before the rest abstain", "words/recording.stet",
+     "write_roll(closed.board,", "write_roll(meeting.board,", "words/recording.tests"),
+    ("recording: a count that's still in its field misses the question", "views/record_button.stet",
+     "if state.draft is not none {", "if false {", "motions.tests"),
+    ("recording: a link carries the minutes", "sharing.stet",
+     "json.encode(state.meeting.vote())", "json.encode(state.meeting)", "one_off.tests"),
 ]
 
 
