@@ -8,6 +8,13 @@ motions one at a time, and writes the minutes.
 It runs in the browser, with no server. It's written in Stet, whose pages are experimental, and has
 been tried only in Chromium.
 
+## An open question
+
+Should lowering Seats keep the names out of the minutes? The page has to choose whose chair goes, but
+a chair that has gone can't be marked as a guess. So if no marked chair is left, the roll is written
+from the chairs as they stand, and the wrong member may be the one who went. Check the names after
+lowering Seats.
+
 ## Using it
 
 1. Press **New**, or start from one of the **Examples**.
@@ -121,8 +128,9 @@ links, even where a count filled their chairs.
 - A link holds only the current vote, under the bylaws in force, and opens with the box unticked.
   New, an example or a link replaces the recorded motions too, so if there are any it always asks,
   and says how many would go. Older saves and links open with none.
-- If another tab changes what a question was about while it's open, accepting does nothing, and the
-  page says so.
+- If another tab changes the meeting while you're asked whether to record it, accepting does nothing,
+  and the page says so. The same goes if it changes the minutes while Reopen, Clear the minutes, New
+  or an example is asking. A link's question keeps its count up to date instead.
 
 ## What's proved
 
@@ -155,9 +163,9 @@ to a view. That the page then shows it is only tested.
   that would break the quorum are each the fewest that would do so alone. The sentences that give
   those numbers are only tested.
 - The list of endings behind the map has every split once, with its outcome.
-- The minutes end with "The motion carried" or "The motion failed" when everyone has voted or
-  abstained and that's the verdict, and with the want of a quorum when there's none. They never end
-  as carried without a quorum and enough yes votes. Their figures are only tested.
+- A motion's paragraph ends with "The motion carried" or "The motion failed" when everyone has voted
+  or abstained and that's the verdict, and with the want of a quorum when there's none. It never ends
+  as carried without a quorum and enough yes votes. Its figures are only tested.
 
 **Leaving and arriving**
 
@@ -185,14 +193,32 @@ to a view. That the page then shows it is only tested.
 - Unless the board shrinks, a typed count leaves every name in its chair. Which names go when it
   does shrink is only tested.
 
+**Recording**
+
+- A recorded motion's result is the bylaws' verdict once those yet to vote have abstained, or no
+  quorum if it had none, and its paragraph ends with that result. It's carried only with a quorum
+  and enough yes votes, under the bylaws in force when it was recorded.
+- Recording a motion, reopening the last one, and ticking or unticking the box leave the other
+  recorded motions as they were. That no other edit touches them is only tested.
+- Reopening straight after recording gives back exactly the meeting that there was.
+- The next motion has no title, vote or recusal, and has the usual majority. Its names, attendance
+  and quorum rule are the same, and it keeps just the marks that Clear votes would.
+- Ticking the box remembers the whole majority, and unticking brings it back and changes nothing
+  else. That a set-aside fraction comes back too is only tested.
+- The seats that are picked for a group of a roll are in order, all belong in it, and are as many as
+  the tally says. None are picked if a guess, the want of a quorum or the lack of any name rules the
+  group out. A motion has no roll if a chair is a guess about attendance, recusal or a vacancy.
+  Putting those seats into words, for the same vote as the paragraph, is only tested.
+
 Nothing in `rules/` or `words/` can panic when it's called as it requires, and reseating the table
 always ends. That nothing else hangs or panics is only tested.
 
 ## What's checked as it runs
 
 A link or a saved meeting is refused unless its board has 1 to 60 seats and its thresholds are ones
-that the form would accept. The types' `where` clauses check that as it's read, and the page says
-when it has refused one.
+that the form would accept. A saved meeting may also have at most 50 recorded motions, whose words
+and results are taken as they were saved. The types' `where` clauses check that as it's read, and
+the page says when it has refused one.
 
 ## What's only tested
 
@@ -200,11 +226,13 @@ All that's drawn: the rings, gauges, chairs, map, tables, ticker and the layout 
 the working under each gauge, the table of other wordings, the sentences not named above, which
 setting each control changes, the order in which a count takes chairs, showing and confirming a
 guess, refusing a number, "Not entered yet", saving, undo, links and asking before a meeting is
-replaced.
+replaced. So are the questions before recording, reopening and clearing, refusing to record, and the
+copied minutes.
 
 `whole_page.tests` opens generated meetings, and compares what the page shows with a slow clerk that
-shares no function with the rules. `slow/plant_slips.py` plants known slips in a copy of the
-project, and fails unless a test or a proof catches each one.
+shares no function with the rules. The clerk writes minutes too, which `words/recording.tests` and
+`long_meeting.tests` compare with the page's. `slow/plant_slips.py` plants known slips in a copy of
+the project, and fails unless a test or a proof catches each one.
 
 ## Working on it
 
@@ -219,4 +247,5 @@ the meeting, and `views/` draws it.
 
 It uses Stet's look, icons, data table, menus, dialogs, toasts, tooltips and shortcuts. It leaves out
 tabs, since the counts, the bylaws and the answer need to be seen together. The map of endings isn't
-a data table, since it's a triangular chart with no rows to sort.
+a data table, since it's a triangular chart with no rows to sort. Nor are the minutes, which
+are paragraphs in a fixed order.
