@@ -8,19 +8,13 @@ motions one at a time, and writes the minutes.
 It runs in the browser, with no server. It's written in Stet, whose pages are experimental, and has
 been tried only in Chromium.
 
-## An open question
-
-Should lowering Seats keep the names out of the minutes? The page has to choose whose chair goes, but
-a chair that has gone can't be marked as a guess. So if no marked chair is left, the roll is written
-from the chairs as they stand, and the wrong member may be the one who went. Check the names after
-lowering Seats.
-
 ## Using it
 
 1. Press **New**, or start from one of the **Examples**.
 2. Enter the seats, vacancies, attendance, recusals and votes so far. Or pick a chair to record what
    one member did. In its menu, Y, N, A and R stand for yes, no, abstained and recused. Each seat
-   has the same menu under **Names**, for calling the roll.
+   has the same menu under **Names**, for calling the roll. For a show of hands, pick the chairs of
+   those who are against or abstain, and press **The rest vote yes**.
 3. Set what your bylaws count toward a quorum and a majority.
 4. Press **Record this motion**, and go on to the next. At the end, press **Copy the minutes**.
 
@@ -83,7 +77,11 @@ A count can't say who did what, so the page guesses, and says where it has.
 
 - A chair that a typed or stepped count changes or adds is a guess, until you pick a state in its
   menu, even the same state.
-- If it has a name, it gets a "?" on the table, and "(a guess)" in its label and under Names.
+- When lowering Seats removes the chair of a member who has a name, every member who's left is
+  marked as a guess about attendance, since the wrong one may have gone. Removing only nameless or
+  vacant chairs marks just the chairs that the count changes.
+- If a guessed chair has a name, it gets a "?" on the table, and "(a guess)" in its label and under
+  Names.
 - Among chairs in the same state, a count changes a guessed one before any other.
 - Clear votes removes the marks that came only from votes or abstentions. Those from attendance,
   recusal or a vacancy stay.
@@ -93,6 +91,24 @@ A count can't say who did what, so the page guesses, and says where it has.
 is a guess, a count changes one that you recorded, by its order round the table, and marks it. So
 lowering Yes can still take back a real vote. The examples have no marks, and nor do older saves and
 links, even where a count filled their chairs.
+
+### A show of hands
+
+- **The rest vote yes** makes a yes of everyone who is yet to vote, and changes no other chair. The
+  title, the bylaws and the recorded motions stay too. The answer is the one that typing those counts
+  would give.
+- It doesn't ask or record. It's saved, and is one step of Undo.
+- An edit that's still in its field is entered first, as a step of its own.
+- While the counts don't add up, or if nobody is yet to vote, it changes nothing and says why.
+- These yeses aren't guesses, so the minutes name them under For. A chair that becomes a yes loses a
+  mark that came only from votes.
+- But a roll never rests on a guess, so three kinds of mark stay, and keep names out until you
+  confirm them:
+  - a mark on any other chair, such as a typed No;
+  - a mark about attendance, recusal or a vacancy, since the button doesn't say who's in the room;
+  - a mark from a count that took back a no or an abstention that you had recorded, if anyone is
+    still against or abstaining. The count may have taken the wrong member's. Saves and links from
+    before this button don't tell such a mark from any other about a vote.
 
 ### Recording a motion
 
