@@ -1,7 +1,7 @@
 import test_tabs { BrowserTab, css, open_tab }
 import ./examples
 import ./rules/counts { Field }
-import ./secretary { enter, mark, saved_meeting, score }
+import ./secretary { copy_minutes, enter, mark, record, saved_meeting, score }
 
 with test_tabs
 
@@ -94,6 +94,25 @@ test "a step of any count marks just the named chairs that it changes, here and 
   expect marked(tab) == on_table and on_table.size == Int(not is_nameless)
   tab.click("Names")
   expect tab.texts(css(".names small")) == under_names
+}
+
+test "when lowering Seats removes a named member, everyone is marked and there's no roll" {
+  tab = open_tab("/")
+  mark(tab, "Seat 13: Vacant", "Absent")
+  enter(tab, "Seats", "12")
+  with_luis = saved_meeting(tab)
+  expect with_luis.board.seats == examples.close_vote.board.seats[..12] and marked(tab).is_empty()
+
+  enter(tab, "Seats", "11")
+  expect marked(tab)
+    == with_luis.board.seats[..11].map(it => "{it.name}: {it.status.label} (a guess)")
+  record(tab)
+  expect copy_minutes(tab).lines().size == 1 and marked(tab).size == 11
+
+  tab.click("Undo")
+  tab.click("Undo")
+  expect tab.is_visible("Luis: Absent") and marked(tab).is_empty()
+  expect saved_meeting(tab) == with_luis
 }
 
 test "a nameless guess is marked once it's named, even on a board too large for name cards" {

@@ -5,12 +5,16 @@ import ./threshold { max_seats }
 
 // A count can't say who did what, so a chair that it changes is a guess. `vote` means that counts
 // have only moved it between voting, abstaining and waiting. `standing` means that one has changed
-// its attendance, its recusal or its vacancy.
+// its attendance, its recusal or its vacancy, or has had to choose which named member left the
+// board.
 pub type Guess = vote | standing
 
 pub data Seat is Json { name: Text = "", status: Status, guess: Guess? = none }
 
 pub fn Seat.is_guess(self) -> Bool { @guess is not none }
+
+// A name on a vacant chair isn't a member's.
+pub fn Seat.is_named_member(self) -> Bool { @status != :vacant and not @name.is_blank() }
 
 fn Seat.guess_at(edit self, status: Status) {
   is_only_a_vote = may_vote(@status) and may_vote(status) and @guess != :standing
@@ -44,7 +48,8 @@ pub fn Board.tally(self) -> Tally {
 }
 
 // Makes the board match a tally by changing few seats, so that the others keep their names and
-// their votes. Those that it changes or adds become guesses.
+// their votes. Those that it changes or adds become guesses, and so does every member if a named
+// member's chair goes.
 pub fn Board.rearrange(edit self, target: Tally) {
   require target.seats() >= 1
   claim @tally() == target
@@ -60,8 +65,35 @@ pub fn Board.rearrange(edit self, target: Tally) {
     every i, was in old @seats { @seats[i].name == was.name }
   }
 
-  @shrink(target)
+  // If a member's name has left the table, no member's attendance is taken as known.
+  claim every was in old @seats {
+    if was.status != :vacant and not was.name.is_blank() {
+      @seats.any(seat => seat.name == was.name)
+        or @seats.all(seat => seat.status == :vacant or seat.guess == :standing)
+    }
+  }
+
+  has_lost_a_member = @shrink(target)
   @reseat(target)
+
+  // This comes last, since marks have a say in which chairs are reseated.
+  if has_lost_a_member { @doubt_attendance() }
+}
+
+// The wrong member may have gone, and a chair that has gone can't carry the mark.
+fn Board.doubt_attendance(edit self) {
+  claim @tally() == old @tally() and @seats.size == old @seats.size
+  claim every i, was in old @seats {
+    @seats[i] == if was.status == :vacant { was } else { Seat { ..was, guess: :standing } }
+  }
+
+  claim every seat: Seat {
+    seat.guess is not none or @seats.count(it => it == seat) <= old @seats.count(it => it == seat)
+  }
+
+  for edit seat in @seats {
+    if seat.status != :vacant { seat.guess = :standing }
+  }
 }
 
 fn Board.spare(self, target: Tally) -> Status? {
@@ -74,7 +106,8 @@ fn Board.lacking(self, target: Tally) -> Status? {
 
 // Removes the chairs that the target has no room for. Those are the ones left over when a copy of
 // the table is filled in plain order, so guesses have no say in which names are kept.
-fn Board.shrink(edit self, target: Tally) {
+// Returns whether any of them was a named member's.
+fn Board.shrink(edit self, target: Tally) -> Bool {
   proved require target.seats() >= 1
   claim terminates
   claim @seats.size == min(old @seats.size, target.seats())
@@ -83,7 +116,9 @@ fn Board.shrink(edit self, target: Tally) {
     @seats.count(it => it == seat) <= old @seats.count(it => it == seat)
   }
 
-  var trial = copy self
+  claim result or every was in old @seats { not was.is_named_member() or @seats.has(was) }
+
+  var trial = copy self, has_lost_a_member = false
   while @seats.size > target.seats() {
     decreases distance(trial.tally(), target)
     invariant trial.seats.size == @seats.size
@@ -93,7 +128,10 @@ fn Board.shrink(edit self, target: Tally) {
     from = spare else panic("a board that's too large has a seat to spare")
     match lacking {
       some(to) => trial.seats[trial.next_in_order(from)].status = to
-      none => _ = @seats.remove(trial.drop_seat(from))
+      none => {
+        gone = @seats.remove(trial.drop_seat(from))
+        if gone.is_named_member() { has_lost_a_member = true }
+      }
     }
 
     prove every status: Status {
@@ -102,6 +140,8 @@ fn Board.shrink(edit self, target: Tally) {
 
     proof a_step_comes_closer(before, trial.tally(), target, spare, lacking)
   }
+
+  has_lost_a_member
 }
 
 // Changes and adds chairs until they match the target.

@@ -11,7 +11,33 @@ const trio = Board {
 test "a smaller board loses the seat that's spare, and not simply the last" {
   var board = trio
   board.rearrange(Tally { no: 1, recused: 1 })
-  expect board.seats == [trio.seats[0], trio.seats[2]]
+  expect board.seats == [trio.seats[0], trio.seats[2]].map(doubted)
+}
+
+fn doubted(seat: Seat) -> Seat { Seat { ..seat, guess: :standing } }
+
+test "losing a named member marks every member who's left, named or not, and no vacant chair" {
+  (nameless, vacant) = (Seat { status: :yes, guess: :vote }, Seat { name: "Di", status: :vacant })
+  var board = Board { seats: trio.seats + [nameless, vacant] }
+  board.rearrange(Tally { yes: 1, no: 1, recused: 1, vacant: 1 })
+  expect board.seats == [trio.seats[0], trio.seats[2], nameless].map(doubted) + [vacant]
+}
+
+test "a member is missed even if another has the same name" {
+  var board = Board { seats: [trio.seats[0], trio.seats[0]] }
+  board.rearrange(Tally { no: 1 })
+  expect board.seats == [doubted(trio.seats[0])]
+}
+
+test "losing a nameless member or a vacant chair, even one with a name, marks nobody" {
+  gone = each(
+    Seat { status: :yes },
+    Seat { name: " ", status: :yes },
+    Seat { name: "Di", status: :vacant },
+  )
+  var board = Board { seats: trio.seats + [gone] }
+  board.rearrange(trio.tally())
+  expect board == trio
 }
 
 test "clearing the votes keeps attendance and recusals" {
@@ -31,7 +57,19 @@ test "rearranging keeps every seat that it can" (start: SampleTally, goal: Sampl
   board.rearrange(second)
   expect board.tally() == second
   shared = Status.all.sum(status => min(first.number(status), second.number(status)))
-  expect board.seats.count(seat => before.has(seat)) == shared
+  is_doubted = has_lost_a_member(before, board.seats)
+  kept =
+    before.map(seat => if is_doubted and seat.status != :vacant { doubted(seat) } else { seat })
+  expect board.seats.count(seat => kept.has(seat)) == shared
+}
+
+// Whether a named member's chair has gone, where no two chairs have the same name.
+fn has_lost_a_member(before: [Seat], after: [Seat]) -> Bool {
+  before.any(
+    was => was.status != :vacant
+      and not was.name.is_blank()
+      and after.all(it => it.name != was.name)
+  )
 }
 
 data SampleSeat { status: Status, is_named: Bool }
@@ -89,25 +127,29 @@ fn target(chairs: [SampleChair]) -> Tally {
   Board { seats: if seats.is_empty() { [Seat { status: :yes }] } else { seats } }.tally()
 }
 
-test "a count marks each chair that it changes, and no other, and changes the guesses first" (
+test "a count changes the guesses first, and marks just what it changes, unless a member goes" (
   chairs: SampleChairs,
 ) {
   before = numbered(chairs)
   var after = copy before
   after.rearrange(target(chairs))
 
+  is_doubted = has_lost_a_member(before.seats, after.seats)
   for seat in after.seats {
     was = before.seats.first_where(it => it.name == seat.name)
       else panic("a chair came from nowhere")
     if seat.status == was.status {
-      expect seat == was
+      expect seat == if is_doubted and was.status != :vacant { doubted(was) } else { was }
       continue
     }
 
-    is_only_a_vote = [was.status, seat.status].all(it => it is :yes | :waiting)
+    is_only_a_vote = not is_doubted and [was.status, seat.status].all(it => it is :yes | :waiting)
     expect seat.guess == if is_only_a_vote and was.guess != :standing { :vote } else { :standing }
     if was.guess is none {
-      expect not after.seats.any(it => it.status == was.status and it.guess is not none)
+      guessed = before.seats.filter(it => it.status == was.status and it.guess is not none)
+      expect not after.seats.any(
+        it => it.status == was.status and guessed.any(other => other.name == it.name)
+      )
     }
   }
 }

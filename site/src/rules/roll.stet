@@ -23,10 +23,7 @@ fn Group.takes(self, status: Status) -> Bool {
   }
 }
 
-// A name on a vacant chair isn't a member's.
-pub fn has_names(board: Board) -> Bool {
-  board.seats.any(seat => seat.status != :vacant and not seat.name.is_blank())
-}
+pub fn has_names(board: Board) -> Bool { board.seats.any(seat => seat.is_named_member()) }
 
 // One guess puts the other chairs in doubt too, so it keeps out whole groups.
 fn is_given(board: Board, has_quorum: Bool, group: Group) -> Bool {

@@ -67,7 +67,7 @@ pub view Boardroom() {
     </div>
     <p class="hint footnote">
       <GuessMark/>
-      " marks a guess: a count changed that chair, and a count can’t say who did what. Pick a state at the chair to confirm or correct it."
+      " marks a guess: a count changed that chair or removed a named member’s, and a count can’t say who did what. Pick a state at the chair to confirm or correct it."
     </p>
   </div>
 }

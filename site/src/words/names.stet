@@ -49,7 +49,7 @@ fn guessed_chairs(board: Board, guess: Guess) -> Text? {
   var chairs = List<Text>()
   for index, seat in board.seats {
     if seat.guess != guess { continue }
-    is_named = not seat.name.is_blank() and seat.status != :vacant
+    is_named = seat.is_named_member()
     chairs.push(if is_named { "{seat.name.trim()}’s chair" } else { seat_name(seat, index) })
   }
 
