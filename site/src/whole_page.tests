@@ -48,8 +48,8 @@ test "the page agrees with the clerk on each of its six readings" {
 
 fn check_page(bylaws: Bylaws, seats: [Status]) {
   // The clerk knows nothing of guesses, so the page agrees only if they make no difference.
-  guesses: [Guess?; 3] = [none, :vote, :standing]
-  chairs = List.filled_by(seats.size, i => Seat { status: seats[i], guess: guesses[i % 3] })
+  guesses: [Guess?; 4] = [none, :vote, :standing, :withdrawal]
+  chairs = List.filled_by(seats.size, i => Seat { status: seats[i], guess: guesses[i % 4] })
   tab = open_meeting(Meeting { board: Board { seats: chairs }, bylaws })
 
   tab.resize(390, 800)  // The ticker shows only on a narrow screen.

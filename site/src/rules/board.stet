@@ -4,10 +4,11 @@ import ./tally { Status, Tally }
 import ./threshold { max_seats }
 
 // A count can't say who did what, so a chair that it changes is a guess. `vote` means that counts
-// have only moved it between voting, abstaining and waiting. `standing` means that one has changed
-// its attendance, its recusal or its vacancy, or has had to choose which named member left the
-// board.
-pub type Guess = vote | standing
+// have only moved it between voting, abstaining and waiting. `withdrawal` means that too, and that
+// one took back a no or an abstention that she had recorded, which may have been the wrong
+// member's. `standing` means that a count has changed its attendance, its recusal or its vacancy,
+// or has had to choose which named member left the board.
+pub type Guess = vote | standing | withdrawal
 
 pub data Seat is Json { name: Text = "", status: Status, guess: Guess? = none }
 
@@ -18,7 +19,8 @@ pub fn Seat.is_named_member(self) -> Bool { @status != :vacant and not @name.is_
 
 fn Seat.guess_at(edit self, status: Status) {
   is_only_a_vote = may_vote(@status) and may_vote(status) and @guess != :standing
-  @guess = if is_only_a_vote { :vote } else { :standing }
+  is_withdrawn = @guess == :withdrawal or (@guess is none and @status is :no | :abstain)
+  @guess = if not is_only_a_vote { :standing } else if is_withdrawn { :withdrawal } else { :vote }
   @status = status
 }
 
@@ -268,7 +270,7 @@ pub fn Board.clear_votes(edit self) {
 
   for edit seat in @seats {
     if seat.status is :yes | :no | :abstain { seat.status = :waiting }
-    if seat.guess == :vote { seat.guess = none }
+    if seat.guess != :standing { seat.guess = none }
   }
 }
 

@@ -102,6 +102,7 @@ test "a name is lost only if no nameless chair could have gone instead" (
 // Few states, so that chairs often share one.
 table Common | status: Status {
   yes        | :yes
+  no         | :no
   waiting    | :waiting
   recused    | :recused
   absent     | :absent
@@ -143,8 +144,10 @@ test "a count changes the guesses first, and marks just what it changes, unless 
       continue
     }
 
-    is_only_a_vote = not is_doubted and [was.status, seat.status].all(it => it is :yes | :waiting)
-    expect seat.guess == if is_only_a_vote and was.guess != :standing { :vote } else { :standing }
+    is_only_a_vote =
+      not is_doubted and [was.status, seat.status].all(it => it is :yes | :no | :waiting)
+    from_votes = was.guess else if was.status == :no { Guess.withdrawal } else { Guess.vote }
+    expect seat.guess == if is_only_a_vote { from_votes } else { :standing }
     if was.guess is none {
       guessed = before.seats.filter(it => it.status == was.status and it.guess is not none)
       expect not after.seats.any(
@@ -170,6 +173,16 @@ test "a nameless chair goes before a named guess, and a nameless guess before ei
   expect board.seats == [recorded, ann]
   board.rearrange(Tally { absent: 1 })
   expect board.seats == [ann]
+}
+
+test "taking back a recorded no or abstention leaves its own mark, until the votes are cleared" {
+  var board = Board { seats: [Seat { status: each(Status.no, Status.abstain) }] }
+  board.rearrange(Tally { waiting: 1 })
+  expect board.seats == [Seat { status: :waiting, guess: :withdrawal }]
+  board.rearrange(Tally { yes: 1 })
+  expect board.seats == [Seat { status: :yes, guess: :withdrawal }]
+  board.clear_votes()
+  expect board.seats == [Seat { status: :waiting }]
 }
 
 test "a chair that a count adds is a guess" {

@@ -44,7 +44,7 @@ pub fn listed(board: Board, has_quorum: Bool, group: Group) -> List<Int> {
   // Nobody is named on the strength of a guess, at their own chair or at any other.
   claim if not result.is_empty() {
     every seat in board.seats {
-      seat.guess is none or (seat.guess == :vote and group is :present | :absent | :recused)
+      seat.guess is none or (seat.guess != :standing and group is :present | :absent | :recused)
     }
   }
 

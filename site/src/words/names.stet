@@ -28,13 +28,13 @@ pub fn explain_gaps(board: Board, has_quorum: Bool) -> List<Text> {
   if not has_names(board) { return ["No member has a name, so there would be no roll."] }
 
   var sentences = List<Text>()
-  if guessed_chairs(board, :standing) is some(chairs) {
+  if guessed_chairs(board, [:standing]) is some(chairs) {
     sentences.push(
       "A guess about attendance, recusal or a vacancy keeps all names out of the record: {chairs}."
     )
   }
 
-  if has_quorum and guessed_chairs(board, :vote) is some(chairs) {
+  if has_quorum and guessed_chairs(board, [:vote, :withdrawal]) is some(chairs) {
     sentences.push("A guess about a vote keeps the voters’ names out of the record: {chairs}.")
   }
 
@@ -45,10 +45,10 @@ pub fn explain_gaps(board: Board, has_quorum: Bool) -> List<Text> {
   sentences
 }
 
-fn guessed_chairs(board: Board, guess: Guess) -> Text? {
+fn guessed_chairs(board: Board, kinds: [Guess]) -> Text? {
   var chairs = List<Text>()
   for index, seat in board.seats {
-    if seat.guess != guess { continue }
+    if not kinds.any(kind => seat.guess == kind) { continue }
     is_named = seat.is_named_member()
     chairs.push(if is_named { "{seat.name.trim()}’s chair" } else { seat_name(seat, index) })
   }

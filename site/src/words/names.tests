@@ -30,7 +30,7 @@ test "without a quorum, nobody's vote is given" {
 test "a guess at any one chair keeps out every vote, or the whole roll" {
   var board = Board { seats: chairs }
   index = each(0..chairs.size)
-  board.seats[index].guess = Guess.vote
+  board.seats[index].guess = each(Guess.vote, Guess.withdrawal)
   expect write_roll(board, true) == attendance
   board.seats[index].guess = Guess.standing
   expect write_roll(board, true) is none
@@ -44,7 +44,8 @@ test "every guess that keeps names out is listed, named or not, and no other" {
   var board = Board { seats: chairs }
   expect explain_gaps(board, true).is_empty()
 
-  for index in [2, 3] { board.seats[index].guess = Guess.vote }
+  board.seats[2].guess = each(Guess.vote, Guess.withdrawal)
+  board.seats[3].guess = Guess.vote
   votes = "A guess about a vote keeps the voters’ names out of the record: Ada’s chair, Seat 4."
   advice = "You can confirm each state under Names first."
   expect explain_gaps(board, true) == [votes, advice] and explain_gaps(board, false).is_empty()
