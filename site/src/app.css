@@ -37,6 +37,9 @@ h1 :global(svg) { color: var(--primary-text); }
 .stage { grid-area: stage; display: grid; gap: 0.5rem; }
 .stale { opacity: 0.25; filter: grayscale(1) blur(2px); }
 .room { grid-area: room; }
+/* The button overhangs the heading's line, so that it doesn't push "Record this motion" down. */
+.title { display: flex; align-items: center; justify-content: space-between; }
+.title > :global(button) { margin-block: -0.6rem; }
 .bylaws { grid-area: bylaws; }
 .what-if { display: grid; grid-template-columns: minmax(0, 1fr); gap: 1.25rem; }
 footer.hint { max-width: 46rem; margin: 1.5rem auto 0; text-align: center; }

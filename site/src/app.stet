@@ -12,6 +12,7 @@ import ./views/bylaws_form { BylawsForm }
 import ./views/counts_form { CountsForm }
 import ./views/endings_map { EndingsMap }
 import ./views/minutes_list { MinutesList }
+import ./views/names { NamesButton }
 import ./views/record { Record }
 import ./views/toolbar { Toolbar }
 import ./views/what_if { Departures, OtherWordings }
@@ -46,7 +47,10 @@ view Page() {
           <Answer/>
           <DimmedIfStale><Boardroom/></DimmedIfStale>
         </div>
-        <section class="panel room"><h2>"The meeting"</h2><CountsForm/></section>
+        <section class="panel room">
+          <div class="title"><h2>"The meeting"</h2><NamesButton/></div>
+          <CountsForm/>
+        </section>
         <section class="panel bylaws"><h2>"Your bylaws"</h2><BylawsForm/></section>
       </div>
       <DimmedIfStale>

@@ -1,22 +1,9 @@
-import test_tabs { BrowserTab, css, open_tab }
+import test_tabs { css, open_tab }
 import ./examples
 import ./rules/counts { Field }
-import ./secretary { copy_minutes, enter, mark, record, saved_meeting, score }
+import ./secretary { copy_minutes, enter, mark, marked, record, saved_meeting, score }
 
 with test_tabs
-
-// The labels of the chairs that have a mark on the table.
-fn marked(tab: BrowserTab) -> List<Text> {
-  var labels = List<Text>()
-  for number in 1..=tab.count(css(".place")) {
-    place = ".place:nth-of-type({number})"
-    if tab.is_visible(css("{place} .guess")) {
-      labels.push(tab.name_of(css("{place} button.chair")))
-    }
-  }
-
-  labels
-}
 
 test "a typed vote is marked as a guess, and is taken back before one that she recorded" {
   tab = open_tab("/")

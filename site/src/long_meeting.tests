@@ -13,6 +13,7 @@ with test_tabs
 table Press  | label: Str {
   more_yes   | "Yes: one more"
   one_leaves | "Present: one fewer"
+  rest       | "The rest vote yes"
   one_off    | "For this motion only"
   stricter   | "Majority: 3/4"
   quorum     | "Quorum: 3/4"

@@ -2,8 +2,8 @@
 import test_tabs { BrowserTab, css, open_tab, role, wait }
 import ./examples
 import ./secretary {
-  call_roll, copy_link, copy_minutes, enter, link_to, mark, question, record, reopen, results,
-  saved_meeting, score, shown_counts,
+  call_roll, copy_link, copy_minutes, enter, link_to, mark, press, question, record, reopen,
+  results, saved_meeting, score, shown_counts,
 }
 import ./rules/meeting { Meeting }
 
@@ -139,21 +139,12 @@ test "a guess about attendance keeps the names out, until it's confirmed" {
       + "Abstaining: Greta, Hiro, Imani, Luis."
 }
 
-// Safari's press leaves the focus in the field.
-fn press_record(tab: BrowserTab, is_safari: Bool) {
-  if is_safari {
-    tab.fire_event("Record this motion", "click")
-  } else {
-    tab.click("Record this motion")
-  }
-}
-
 test "counts that don't add up are refused, and a count that's still in its field is recorded" {
   is_safari = each(false, true)
   tab = open_tab("/")
   tab.click("New")
   if each(false, true) { enter(tab, "Yes", "8") } else { tab.type(role(:field, "Yes"), "8") }
-  press_record(tab, is_safari)
+  press(tab, "Record this motion", is_safari)
   expect not tab.is_visible("Record it") and results(tab).is_empty()
   expect tab.is_visible(
     "The motion wasn’t recorded. These numbers don’t add up. "
@@ -162,7 +153,7 @@ test "counts that don't add up are refused, and a count that's still in its fiel
 
   enter(tab, "Yes", "4")
   tab.type(role(:field, "No"), "3")
-  press_record(tab, is_safari)
+  press(tab, "Record this motion", is_safari)
   expect question(tab).starts_with("The motion would carry, with 4 for and 3 against. Nobody")
   tab.click("Record it")
   expect copy_minutes(tab)

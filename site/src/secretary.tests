@@ -61,10 +61,28 @@ pub fn mark(tab: BrowserTab, chair: Str, status: Str) {
   tab.click(css("[role=menuitemradio] span", text: status))
 }
 
+// The labels of the chairs that have a mark on the table.
+pub fn marked(tab: BrowserTab) -> List<Text> {
+  var labels = List<Text>()
+  for number in 1..=tab.count(css(".place")) {
+    place = ".place:nth-of-type({number})"
+    if tab.is_visible(css("{place} .guess")) {
+      labels.push(tab.name_of(css("{place} button.chair")))
+    }
+  }
+
+  labels
+}
+
 // Picks from a seat's menu under Names, which has to be open. Seats are numbered from 1.
 pub fn call_roll(tab: BrowserTab, seat: Int, status: Str) {
   tab.click(css(".names button[aria-label^='State of seat {seat}:']"))
   tab.click(css("[role=menuitemradio] span", text: status))
+}
+
+// Safari's press leaves the focus in the field.
+pub fn press(tab: BrowserTab, button: Str, is_safari: Bool) {
+  if is_safari { tab.fire_event(button, "click") } else { tab.click(button) }
 }
 
 pub fn record(tab: BrowserTab) {

@@ -161,6 +161,8 @@ pub fn clear_votes() {
   set_counts(Counts { ..@typed_counts, yes: 0, no: 0, abstain: 0 })
 }
 
+pub fn vote_the_rest_yes() { change(it => it.board.vote_the_rest_yes()) }
+
 pub fn record() {
   change(it => recording.record(edit it))
   @set_aside_earlier.push(@set_aside)

@@ -1,5 +1,6 @@
 import json
 import test_tabs { BrowserTab, css, open_tab, role }
+import ./examples
 import ./rules/counts { Counts, Field }
 import ./secretary { enter, saved_meeting }
 
@@ -31,7 +32,10 @@ fn check_answer(tab: BrowserTab) {
   expect tab.count(css(".workspace input:not([type=checkbox])")) == fields.size
   differs = fields.any(((label, text)) => tab.value(role(:field, label)) != text)
   is_pending = tab.texts(css(".answer .tag")) == ["Not entered yet"]
-  if not tab.is_visible("These numbers don’t add up.") { expect differs == is_pending }
+  if tab.texts(css(".answer h2")) != ["These numbers don’t add up."] {
+    expect differs == is_pending
+  }
+
   expect not (differs and tab.has_text(css(".answer"), "Settled"))
   expect is_pending == (tab.texts(css(".ticker")) == ["Not entered yet"])
   expect is_pending == tab.is_visible(css(".answer.pending"))
@@ -71,6 +75,7 @@ table Button | label: Str {
   fixed      | "Majority: a number"
   fraction   | "Majority: more than"
   clear      | "Clear votes"
+  rest       | "The rest vote yes"
   undo       | "Undo"
 }
 
@@ -116,4 +121,14 @@ test "whatever follows an edit, the answer owns up to any field that isn't in fo
     check_answer(tab)
     if move is :press_enter | :leave { expect not tab.is_visible("Not entered yet") }
   }
+}
+
+test "a refused show of hands doesn't pass for the answer once another tab mends the counts" {
+  tab = open_settled()
+  tab.type(role(:field, "Seats"), "3")
+  tab.fire_event("The rest vote yes", "click")
+  expect tab.texts(css(".answer h2")) == ["These numbers don’t add up."]
+  tab.store(:unsent, "meeting", json.encode(examples.blank))
+  expect tab.texts(css(".answer h2")) == ["It could go either way."]
+  check_answer(tab)
 }

@@ -288,6 +288,37 @@ pub fn Board.abstain_the_rest(edit self) {
   }
 }
 
+// A show of hands. It says how those yet to vote voted, so it settles a guess about that. It
+// doesn't say who's in the room, or which of several members still holds a no or an abstention.
+pub fn Board.vote_the_rest_yes(edit self) {
+  spec before = old @tally()
+  claim @tally() == before.ending(before.waiting, 0)
+  claim @seats.size == old @seats.size
+  claim every i, was in old @seats {
+    @seats[i]
+      == if was.status != :waiting {
+        was
+      } else {
+        Seat {
+          name: was.name,
+          status: :yes,
+          guess: match was.guess {
+            none | :vote => none
+            :withdrawal => if before.no + before.abstain == 0 { none } else { was.guess }
+            :standing => was.guess
+          },
+        }
+      }
+  }
+
+  is_unanimous = not @seats.any(seat => seat.status is :no | :abstain)
+  for edit seat in @seats {
+    if seat.status != :waiting { continue }
+    seat.status = :yes
+    if seat.guess == :vote or (seat.guess == :withdrawal and is_unanimous) { seat.guess = none }
+  }
+}
+
 // A conflict of interest is with one motion, so it ends with it. Nobody comes or goes.
 pub fn Board.lift_recusals(edit self) {
   for edit seat in @seats {

@@ -191,6 +191,26 @@ test "a chair that a count adds is a guess" {
   expect board.seats == trio.seats + [Seat { status: :absent, guess: :standing }]
 }
 
+type Ballot = Status where it is :yes | :no | :abstain | :waiting
+type Ballots = [Ballot; 4]
+type Recounts = List<Ballots> where it.size <= 3
+
+fn seated(ballots: Ballots) -> Board { Board { seats: ballots.map(status => Seat { status }) } }
+
+// With no mark left, the minutes would name every voter.
+test "after any counts and a show of hands, a table with no mark has just the dissent she recorded" (
+  recorded: Ballots,
+  recounts: Recounts,
+) {
+  var board = seated(recorded)
+  for recount in recounts { board.rearrange(seated(recount).tally()) }
+  board.vote_the_rest_yes()
+
+  shown = board.seats.map(seat => seat.status)
+  if board.seats.any(seat => seat.is_guess()) or shown.all(status => status == :yes) { return }
+  expect shown == recorded.map(status => if status == :waiting { Status.yes } else { status })
+}
+
 fn names(board: Board) -> List<Text> {
   board.seats.map(seat => seat.name).filter(name => not name.is_blank())
 }

@@ -127,3 +127,10 @@ pub proof fn every_real_meeting_can_be_typed(tally: Tally) {
   require tally.seats() >= 1
   claim Counts.from_tally(tally).tally() == tally
 }
+
+// Raising Yes by those yet to vote gives the tally that a show of hands does, and so its answer.
+pub proof fn a_show_of_hands_can_be_typed(tally: Tally) {
+  require tally.seats() >= 1
+  claim Counts.from_tally(tally).changed(:yes, tally.yes + tally.waiting).tally()
+    == tally.ending(tally.waiting, 0)
+}

@@ -1,8 +1,8 @@
 import icons { Icon }
 import ../rules/counts { Field }
 import ../state
-import ./names { NamesButton }
 import ./record_button { RecordButton }
+import ./rest_button { RestButton }
 import ./stepper { Stepper }
 
 pub view CountsForm() {
@@ -21,9 +21,9 @@ pub view CountsForm() {
     note="{state.tally.waiting} yet to vote"
     fields={[Field.yes, Field.no, Field.abstain]}
   />
-  <div class="row">
+  <div class="row all-votes">
     <button on.click={state.clear_votes()}><Icon name={icons.eraser}/>"Clear votes"</button>
-    <NamesButton/>
+    <RestButton/>
   </div>
   <p class="hint">
     "These numbers fill chairs by guessing. To say who did what, pick their chair."

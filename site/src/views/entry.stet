@@ -1,3 +1,4 @@
+import browser
 import ../state
 
 // A field of the counts or the bylaws, whose text takes effect on Enter or on leaving it. It shows
@@ -19,4 +20,13 @@ pub view Entry(label: Str, in_force: Text, on.enter: Text, ...input) {
     }
     ...
   />
+}
+
+// In Safari a press leaves the focus in a field, so a button that needs the edit entered first
+// takes the focus itself.
+pub fn enter_draft(button: Literal) {
+  if state.draft is not none {
+    document.element(button).focus()
+    await next_draw()
+  }
 }

@@ -1,4 +1,3 @@
-import browser
 import icons { Icon }
 import widgets/dialog
 import widgets/toasts
@@ -6,6 +5,7 @@ import ../rules/meeting { max_recorded }
 import ../state
 import ../words/recording
 import ../words/verdict
+import ./entry { enter_draft }
 
 // The button is never disabled, so that a press can enter a last count, or be told what's wrong.
 pub view RecordButton() {
@@ -17,12 +17,7 @@ pub view RecordButton() {
 action ask_to_record() {
   skip if running
 
-  // In Safari a press leaves the focus in a field, whose edit would then miss the question.
-  if state.draft is not none {
-    document.element("button#record").focus()
-    await next_draw()
-  }
-
+  await enter_draft("button#record")
   if obstacle() is some(reason) { return refuse(reason) }
   asked_about = copy state.meeting
   is_wanted = await dialog.confirm(
