@@ -76,7 +76,7 @@ Where the brief is silent, the page decides as follows. Check these against your
 A count can't say who did what, so the page guesses, and says where it has.
 
 - A chair that a typed or stepped count changes or adds is a guess, until you pick a state in its
-  menu, even the same state.
+  menu, even the same state. A show of hands settles some guesses too, as it says below.
 - When lowering Seats removes the chair of a member who has a name, every member who's left is
   marked as a guess about attendance, since the wrong one may have gone. Removing only nameless or
   vacant chairs marks just the chairs that the count changes.
@@ -208,6 +208,17 @@ to a view. That the page then shows it is only tested.
   count changes the guesses first is only tested.
 - Unless the board shrinks, a typed count leaves every name in its chair. Which names go when it
   does shrink is only tested.
+- If a count takes a member's name off the table altogether, every member who's left is a guess about
+  attendance. That the same goes when two share the name, and that removing a nameless or vacant
+  chair marks nobody else, is only tested.
+
+**A show of hands**
+
+- It makes a yes of everyone who is yet to vote, keeps their names, and leaves every other chair
+  exactly as it was. It removes just the marks that the rules above say. That a count leaves the
+  right kind of mark, and that the title, bylaws and minutes stay, is only tested.
+- It gives the tally that raising Yes by those yet to vote would. That the page then shows the same
+  answer is only tested.
 
 **Recording**
 
@@ -242,8 +253,8 @@ All that's drawn: the rings, gauges, chairs, map, tables, ticker and the layout 
 the working under each gauge, the table of other wordings, the sentences not named above, which
 setting each control changes, the order in which a count takes chairs, showing and confirming a
 guess, refusing a number, "Not entered yet", saving, undo, links and asking before a meeting is
-replaced. So are the questions before recording, reopening and clearing, refusing to record, and the
-copied minutes.
+replaced. So are the questions before recording, reopening and clearing, refusing to record or to take
+a show of hands, and the copied minutes.
 
 `whole_page.tests` opens generated meetings, and compares what the page shows with a slow clerk that
 shares no function with the rules. The clerk writes minutes too, which `words/recording.tests` and
