@@ -111,6 +111,21 @@ SLIPS = [
      "if state.draft is not none {", "if false {", "motions.tests"),
     ("recording: a link carries the minutes", "sharing.stet",
      "json.encode(state.meeting.vote())", "json.encode(state.meeting)", "one_off.tests"),
+
+    # Each of these would let a show of hands, or a smaller board, put a wrong name in the minutes.
+    ("hands: an abstainer becomes a yes", "rules/board.stet",
+     "if seat.status != :waiting { continue }",
+     "if seat.status is not :waiting | :abstain { continue }", PROVE),
+    ("hands: a guess about attendance is confirmed", "rules/board.stet",
+     "if seat.guess == :vote or (", "if seat.guess != :withdrawal or (", PROVE),
+    ("hands: a no that a count took back passes for any guess", "rules/board.stet",
+     "if is_withdrawn { :withdrawal }", "if is_withdrawn { :vote }", "show_of_hands.tests"),
+    ("hands: a count that's still in its field comes too late", "views/rest_button.stet",
+     '"button#rest"', '"button#none"', "show_of_hands.tests"),
+    ("shrinking: a named member goes and leaves no mark", "rules/board.stet",
+     "has_lost_a_member = true", "has_lost_a_member = false", PROVE),
+    ("shrinking: a vacant chair's name counts as a member", "rules/board.stet",
+     "if gone.is_named_member()", "if not gone.name.is_blank()", "rules/board.tests"),
 ]
 
 
