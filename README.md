@@ -151,8 +151,12 @@ links, even where a count filled their chairs.
 ## What's proved
 
 These hold for every board and every bylaw that the page accepts. The claims are in
-`site/src/rules/` and `site/src/words/`. Each proof stops at the value or the sentence that's handed
-to a view. That the page then shows it is only tested.
+`site/src/rules/` and `site/src/words/`. Two gaps apply throughout:
+
+- The proofs cover the working out. Passing on what you type or pick, and showing the answer, are
+  only tested.
+- To the proofs, a guess is a chair that has a mark now. They don't show that every doubt still has
+  its mark after several changes.
 
 **Thresholds**
 
@@ -161,8 +165,8 @@ to a view. That the page then shows it is only tested.
   up to 1000. That spaces and spare zeros are accepted too is only tested.
 - The number needed is the smallest that meets the exact fraction and the bylaw's minimum. A tie is
   at least half, and never more than half.
-- The number that a threshold starts at, when it's made a fixed one, is met by just the counts that
-  met it before. That the fraction and its minimum come back is only tested.
+- Pressing "a number" starts it at the number that was needed just before. That the fraction and its
+  minimum come back is only tested.
 - Each count and denominator includes just the groups that the settings name, and the seats that are
   marked for each ring add up to them.
 
@@ -172,9 +176,9 @@ to a view. That the page then shows it is only tested.
   yes vote, and under "more than half", or any larger share, the yeses outnumber the noes.
 - The outcomes that are called possible are exactly those that some split of the remaining members
   leads to. So no split can change a result that's called settled.
-- Each of the six headlines, with its tag and its badge, is chosen for just the outcomes that it
-  describes. "There is no quorum" is chosen exactly when there's none, and those yet to vote "can't
-  change that" only when the result is settled.
+- The headline, its tag and its badge match the outcomes that are still possible. It says "There is
+  no quorum" exactly when there's none. It says that those yet to vote "can't change that" only when
+  the result is settled.
 - The yes votes that would make it certain, the no votes that would rule it out and the abstentions
   that would break the quorum are each the fewest that would do so alone. The sentences that give
   those numbers are only tested.
@@ -191,34 +195,37 @@ to a view. That the page then shows it is only tested.
   follow. The rows' labels and figures are only tested.
 - The sentence about a departure is the first of these that's true: one would void the vote, one
   could with abstentions, one could change a settled result, or the quorum has so many to spare.
-- Without a quorum, the number to call in is the fewest that would make one. It's said that it would
-  fall short exactly when no set of arrivals would do.
-- The late arrivals that could reopen a settled result are the fewest who could, recused or not.
-  The answer gets a warning exactly when it's called settled and some set of them could change it.
-  It's said that they "couldn't change the result" only if no set of them could. The warning's words
-  and its number are only tested.
+- Without a quorum, the number to call in is the fewest that would make one. The page says that it
+  "would fall short" exactly when no arrivals could make one.
+- A settled answer has a warning exactly when late arrivals, recused or not, could change it. The
+  page says that they "couldn't change the result" only if that's so. It finds the fewest who could,
+  but the warning's words and the number in them are only tested.
 
 **The counts**
 
 - Counts that add up give a table with exactly those counts, and every table's counts are accepted.
-- Setting one count leaves the others alone. Clearing a table's votes keeps its names, attendance
-  and recusals, and just the marks that came from those. Where a mark came from is only tested.
+- Setting one count leaves the other numbers in the form alone. That those numbers keep up with the
+  chairs isn't proved, and while the counts don't add up, they don't: mending the counts then wipes
+  votes that you picked under Names (bug 1 in REVIEWS.md).
+- Clear votes keeps the names, attendance and recusals, and just the marks that came from those.
+  Where a mark came from is only tested.
 - After a count, every chair that isn't a guess is one that was there before, with the same name and
-  state. The chair that's picked for a change is a guess whenever one in its state is. That a whole
-  count changes the guesses first is only tested.
+  state.
+- A count changes a guessed chair before a recorded one in the same state. That's proved for the
+  choice of one chair, and only tested for a whole count.
 - Unless the board shrinks, a typed count leaves every name in its chair. Which names go when it
   does shrink is only tested.
-- If a count takes a member's name off the table altogether, every member who's left is a guess about
-  attendance. That the same goes when two share the name, and that removing a nameless or vacant
-  chair marks nobody else, is only tested.
+- If one count takes a member's name off the table altogether, every member who's left is marked as
+  a guess about attendance. That doesn't cover a member whose chair an earlier count guessed was
+  vacant: that chair can go and leave no mark (bug 2 in REVIEWS.md). Two members who share a name,
+  and that removing a nameless or vacant chair marks nobody else, are only tested.
 
 **A show of hands**
 
 - It makes a yes of everyone who is yet to vote, keeps their names, and leaves every other chair
   exactly as it was. It removes just the marks that the rules above say. That a count leaves the
   right kind of mark, and that the title, bylaws and minutes stay, is only tested.
-- It gives the tally that raising Yes by those yet to vote would. That the page then shows the same
-  answer is only tested.
+- It gives the same counts as adding those yet to vote to Yes.
 
 **Recording**
 
@@ -232,10 +239,10 @@ to a view. That the page then shows it is only tested.
   and quorum rule are the same, and it keeps just the marks that Clear votes would.
 - Ticking the box remembers the whole majority, and unticking brings it back and changes nothing
   else. That a set-aside fraction comes back too is only tested.
-- The seats that are picked for a group of a roll are in order, all belong in it, and are as many as
-  the tally says. None are picked if a guess, the want of a quorum or the lack of any name rules the
-  group out. A motion has no roll if a chair is a guess about attendance, recusal or a vacancy.
-  Putting those seats into words, for the same vote as the paragraph, is only tested.
+- A motion has no roll if a chair is marked as a guess about attendance, recusal or a vacancy.
+- Each group of a roll, such as For, has just the chairs that belong in it, in seat order. It's empty
+  when a mark, the want of a quorum or the lack of any name rules it out. Writing out those chairs'
+  names, for the same vote as the paragraph, is only tested.
 
 Nothing in `rules/` or `words/` can panic when it's called as it requires, and reseating the table
 always ends. That nothing else hangs or panics is only tested.
