@@ -74,9 +74,12 @@ pub fn marked(tab: BrowserTab) -> List<Text> {
   labels
 }
 
-// Picks from a seat's menu under Names, which has to be open. Seats are numbered from 1.
+// The button of a seat's menu under Names. Seats are numbered from 1.
+pub fn menu_of(seat: Int) -> Text { css(".names button[aria-label^='State of seat {seat}:']") }
+
+// Picks from a seat's menu under Names, which has to be open.
 pub fn call_roll(tab: BrowserTab, seat: Int, status: Str) {
-  tab.click(css(".names button[aria-label^='State of seat {seat}:']"))
+  tab.click(menu_of(seat))
   tab.click(css("[role=menuitemradio] span", text: status))
 }
 

@@ -1,6 +1,8 @@
 import test_tabs { open_tab }
 import ../rules/tally { Status }
-import ../secretary { call_roll, enter, mark, saved_meeting, shown_counts }
+import ../secretary {
+  call_roll, copy_minutes, enter, mark, marked, menu_of, record, saved_meeting, score, shown_counts,
+}
 
 with test_tabs
 
@@ -36,4 +38,33 @@ test "the roll of a board too large for name cards can be called by keyboard" {
   tab.press_in("Seat 60", "enter")
   expect not tab.is_visible("Done")
   expect tab.is_visible("Zoë: Recused") and shown_counts(tab) == "60 0 8 1 0 0 0 0"
+}
+
+test "while the counts don't add up, Names says why and takes a name, but no state" {
+  why = "No state can be picked while the counts don’t add up. "
+    + "More members are present (13) than are in office (12)."
+  tab = open_tab("/")
+  enter(tab, "Present", "13")
+  tab.click("Names")
+  for seat in 1..=13 { expect tab.is_disabled(menu_of(seat)) }
+  expect tab.is_visible(why)
+  tab.type("Seat 7", "Gerda")
+  tab.press("tab")
+  expect tab.is_focused("Seat 8")
+  tab.click("Done")
+
+  enter(tab, "Present", "10")
+  expect score(tab) == "4–2, 3 yet to vote" and marked(tab).is_empty()
+  tab.click("Names")
+  expect not tab.is_visible(why)
+  for seat in 7..=9 { call_roll(tab, seat, "No") }
+  tab.click("Done")
+  record(tab)
+  expect copy_minutes(tab)
+    == "1. Motion: “Relicense the compiler under Apache 2.0”. Present: 10 of the 12 members in office. "
+      + "Recused: 1, with 1 in the room. A quorum required 7, and 10 counted toward it. "
+      + "The vote was 4 for, 5 against and 0 abstaining, with 5 required to carry. The motion failed.\n"
+      + "Present: Amara, Bao, Carmen, Dmitri, Esi, Farid, Gerda, Hiro, Imani, Jonas. "
+      + "Absent: Kavya, Luis. Recused: Jonas. For: Amara, Bao, Carmen, Dmitri. "
+      + "Against: Esi, Farid, Gerda, Hiro, Imani."
 }
