@@ -1,0 +1,63 @@
+// What a pick at a chair, or under Names, does to the counts.
+import test_tabs { BrowserTab, css, open_tab, role }
+import ./rules/counts { Field }
+import ./rules/samples { Few }
+import ./rules/tally { Status }
+import ./secretary { enter, menu_of, saved_meeting, shown_counts }
+
+with test_tabs
+
+// The numbers that the form should show for these chairs, from the top.
+fn counted(chairs: [Status]) -> List<Int> {
+  [
+    chairs.size,
+    chairs.count(it => it == :vacant),
+    chairs.count(it => it is :yes | :no | :abstain | :waiting | :recused),
+    chairs.count(it => it == :recused),
+    chairs.count(it => it == :recused_away),
+    chairs.count(it => it == :yes),
+    chairs.count(it => it == :no),
+    chairs.count(it => it == :abstain),
+  ]
+}
+
+fn chairs(tab: BrowserTab) -> List<Status> { saved_meeting(tab).board.seats.map(it => it.status) }
+
+// Tries a seat's menu as far as the page lets her. Seats are numbered from 1.
+fn try_to_pick(tab: BrowserTab, seat: Int, status: Status, is_under_names: Bool) {
+  if is_under_names { tab.click("Names") }
+  menu = if is_under_names { menu_of(seat) } else { css(".place:nth-of-type({seat}) button.chair") }
+  if tab.is_enabled(menu) and (is_under_names or tab.count(css("[inert] .boardroom")) == 0) {
+    tab.click(menu)
+    tab.click(css("[role=menuitemradio] span", text: status.label))
+  }
+
+  if is_under_names { tab.click("Done") }
+}
+
+// Counts go up in fours, so that many of them don't add up.
+data Round { field: Field, fours: Few, seat: u8, status: Status, is_under_names: Bool }
+type Rounds = List<Round> where 1 <= it.size <= 2
+
+test "whatever the counts were, a pick shows in them, or else is refused as they don't add up" (
+  rounds: Rounds,
+) {
+  set_time_limit(120s)
+  tab = open_tab("/")
+  for round in rounds {
+    enter(tab, round.field.label, "{4 * round.fours}")
+    (before, typed) = (saved_meeting(tab), shown_counts(tab))
+    adds_up = not tab.is_visible("These numbers don’t add up.")
+    var expected = chairs(tab)
+    index = Int(round.seat) % expected.size
+    expected[index] = round.status
+
+    try_to_pick(tab, index + 1, round.status, round.is_under_names)
+    if adds_up or saved_meeting(tab) != before {
+      expect chairs(tab) == expected
+      expect shown_counts(tab) == counted(expected).map(it => "{it}").join(" ")
+    } else {
+      expect shown_counts(tab) == typed
+    }
+  }
+}
