@@ -42,6 +42,10 @@ The minutes add three more that must always hold:
 - A roll agrees with its paragraph's figures, and never says who attended, was recused or voted on
   the strength of a guess.
 
+So must these, about what you enter:
+
+- A pick that the page accepts always shows in the counts.
+
 Where the brief is silent, the page decides as follows. Check these against your bylaws.
 
 - The remaining members are those in the room who may vote and haven't. If late arrivals could
@@ -55,7 +59,8 @@ Where the brief is silent, the page decides as follows. Check these against your
 - Those yet to vote count toward the quorum and are in both denominators. Once they abstain, the
   bylaws decide.
 - Counts that don't add up get no verdict, and none is adjusted to fit the others. They aren't
-  saved, and Undo takes them back before any other change.
+  saved, and Undo takes them back before any other change. Until they add up, no state can be picked,
+  at the table or under Names, which says why. Names can still be typed, and they're kept.
 - When the board shrinks, a nameless chair goes first, and a name may wait on a vacant chair until
   the vacancies are lowered. Guesses have no say in which names are kept.
 - A typed number or fraction takes effect on Enter, or on leaving its field. Until then the answer
@@ -204,9 +209,8 @@ These hold for every board and every bylaw that the page accepts. The claims are
 **The counts**
 
 - Counts that add up give a table with exactly those counts, and every table's counts are accepted.
-- Setting one count leaves the other numbers in the form alone. That those numbers keep up with the
-  chairs isn't proved, and while the counts don't add up, they don't: mending the counts then wipes
-  votes that you picked under Names (bug 1 in REVIEWS.md).
+- Setting one count leaves the other numbers in the form alone. That a pick shows in those numbers,
+  and that none can be made while they don't add up, is only tested.
 - Clear votes keeps the names, attendance and recusals, and just the marks that came from those.
   Where a mark came from is only tested.
 - After a count, every chair that isn't a guess is one that was there before, with the same name and

@@ -61,3 +61,12 @@ test "whatever the counts were, a pick shows in them, or else is refused as they
     }
   }
 }
+
+// Safari's press leaves the count in its field, so the menu opens before the count is entered.
+test "a chair's menu takes no pick once the count that was still in its field doesn't add up" {
+  tab = open_tab("/")
+  tab.type(role(:field, "Present"), "13")
+  tab.fire_event("Greta: Yet to vote", "click")
+  tab.press("n")
+  expect shown_counts(tab) == "13 1 13 1 0 4 2 0" and chairs(tab)[6] == :waiting
+}

@@ -147,6 +147,8 @@ fn put_aside(before: Requirement, after: Requirement, earlier: Proportion) -> Pr
 }
 
 pub fn set_status(index: Int, status: Status) {
+  // Counts that don't add up couldn't show the pick, and mending them would wipe it.
+  if @unfinished is not none { panic("no menu takes a pick while the counts don't add up") }
   change(it => it.board.seats[index] = Seat { ..it.board.seats[index], status, guess: none })
 }
 

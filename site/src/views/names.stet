@@ -3,6 +3,7 @@ import widgets/dialog
 import widgets/menus
 import ../rules/board { Seat }
 import ../state
+import ../words/verdict
 import ./chair { StatusItems, status_label }
 
 pub view NamesButton() {
@@ -16,6 +17,11 @@ pub view NamesButton() {
         <p class="hint">
           "The seats go clockwise from the top. Names are optional. A guess was set by a count. Pick a state under a name to set or confirm it, as at that member’s chair."
         </p>
+        if state.mismatch is some(mismatch) {
+          <p class="alert warning" role="alert">
+            "No state can be picked while the counts don’t add up. {verdict.explain_mismatch(mismatch)}"
+          </p>
+        }
         <div class="names">
           for index, seat in state.meeting.board.seats key index {
             <Member seat={seat} index={index}/>
@@ -38,7 +44,11 @@ view Member(seat: Seat, index: Int) {
         on.input={state.set_name(index, value)}
       />
     </label>
-    <menus.Menu class="ghost small" aria-label="State of seat {index + 1}: {status_label(seat)}">
+    <menus.Menu
+      class="ghost small"
+      aria-label="State of seat {index + 1}: {status_label(seat)}"
+      disabled={state.mismatch is not none}
+    >
       view label() {
         <small>{status_label(seat)}</small> <Icon name={icons.chevron_down}/>
       }
