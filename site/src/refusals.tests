@@ -1,7 +1,10 @@
 // A press that finds an edit still in its field, and refuses it.
-import test_tabs { css, open_tab, role }
+import test_tabs { BrowserTab, css, open_blank_tab, open_tab, role, wait }
 import ./examples
-import ./secretary { copy_minutes, enter, record, saved_meeting, score }
+import ./rules/counts { Field }
+import ./secretary {
+  copy_minutes, enter, press, question, record, saved_meeting, score, shown_counts,
+}
 
 with test_tabs
 
@@ -46,4 +49,105 @@ test "a count that was already refused, on Enter or on leaving its field, stops 
   tab.press(each("enter", "tab"))
   tab.click(rest)
   expect score(tab) == "7–2, yes to no"
+}
+
+table Button | label: Str           | refusal: Str {
+  record     | "Record this motion" | "The motion wasn’t recorded. "
+  rest       | "The rest vote yes"  | "No votes were added. "
+}
+
+// Every field of the counts and the bylaws.
+fn fields(is_fixed: Bool) -> List<Text> {
+  bylaws: List<Text> = if is_fixed {
+    ["Members needed", "Yes votes needed"]
+  } else {
+    ["Quorum: fraction", "Minimum attendance", "Majority: fraction", "Minimum yes votes"]
+  }
+
+  Field.all.map(field => "{field.label}") + bylaws
+}
+
+// Each is refused by some fields and taken by others, or is refused by all.
+table Typed  | text: Str {
+  nothing    | ""
+  zero       | "0"
+  three      | "3"
+  too_many   | "61"
+  letters    | "5x"
+  two_thirds | "2/3"
+  everyone   | "100%"
+}
+
+// There's a step to undo and one to redo, so that a press that touches either is noticed.
+fn open_with_history(browser: Str, is_fixed: Bool) -> BrowserTab {
+  tab = open_tab("/", browser: browser)
+  if is_fixed {
+    tab.click("Quorum: a number")
+    tab.click("Majority: a number")
+  }
+
+  tab.click("Yes: one fewer")
+  tab.click("No: one more")
+  tab.click("Undo")
+  tab
+}
+
+// What a field says as it refuses an edit.
+fn complaints(tab: BrowserTab) -> List<Text> { tab.texts(css(".toast, .bylaws .problem")) }
+
+// Enter, in a second browser, shows whether the edit is one to refuse, and what should follow.
+test "a press stops at any edit that Enter would refuse, and otherwise does what it would after Enter" (
+  button: Button,
+  place: u8,
+  typed: Typed,
+  is_fixed: Bool,
+  is_safari: Bool,
+) {
+  set_time_limit(120s)
+  (tab, twin) = (open_with_history("tab", is_fixed), open_with_history("twin", is_fixed))
+  labels = fields(is_fixed)
+  expect tab.count(css(".workspace input:not([type=checkbox])")) == labels.size
+  label = labels[Int(place) % labels.size]
+  (before, in_force) = (saved_meeting(tab), tab.value(role(:field, label)))
+
+  enter(twin, label, typed.text)
+  tab.type(role(:field, label), typed.text)
+  press(tab, button.label, is_safari)
+  if complaints(twin) is [complaint] {
+    expect tab.count(css("dialog")) == 0 and saved_meeting(tab) == before
+    expect tab.value(role(:field, label)) == in_force and tab.is_enabled("Redo")
+    [message] = tab.texts(css(".toast")) else panic("the press should give one message")
+    expect message.starts_with(button.refusal)
+    expect message.ends_with(complaint.cut_text(" The rule in force").0)
+    press(tab, button.label, is_safari)
+  }
+
+  press(twin, button.label, is_safari)
+  expect question(tab) == question(twin) and shown_counts(tab) == shown_counts(twin)
+  expect saved_meeting(tab) == saved_meeting(twin)
+}
+
+test "in a real browser, a slow click or a tap stops at a refused edit in any field" {
+  set_time_limit(120s)
+  (button, is_touch) = (each(Button.all), each(false, true))
+  tab = open_blank_tab()
+  tab.add_touch_screen()
+  tab.visit("/")
+  if is_touch { tab.resize(390, 800) }
+
+  for label in fields(false) {
+    tab.type(role(:field, label), "5x")
+    if is_touch {
+      tab.tap(button.label)
+    } else {
+      tab.hover(button.label)
+      tab.pointer_down()
+      wait(2s)
+      tab.pointer_up()
+    }
+
+    expect tab.count(css("dialog")) == 0 and saved_meeting(tab) == examples.close_vote
+    expect tab.is_disabled("Undo") and tab.has_text(css(".toast"), "{button.refusal}“{label}”")
+    tab.click("Dismiss")
+  }
 }
