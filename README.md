@@ -45,6 +45,7 @@ The minutes add three more that must always hold:
 So must these, about what you enter:
 
 - A pick that the page accepts always shows in the counts.
+- A press that refuses an edit records nothing and adds no vote.
 
 Where the brief is silent, the page decides as follows. Check these against your bylaws.
 
@@ -68,6 +69,10 @@ Where the brief is silent, the page decides as follows. Check these against your
   "Settled" while a count or a bylaw on screen differs from the one in force.
 - A number field refuses anything but a whole number in its range. It then gives the range, and puts
   back the number in force.
+- If **The rest vote yes** or **Record this motion** finds an edit still in its field, and that edit
+  is refused, the press stops there. It asks nothing, changes nothing, adds no step of Undo, and says
+  why. The field shows what's in force, and the next press works as usual. So does a first press, if
+  the edit was already refused on Enter or on leaving its field.
 - A percentage is taken as written, so 66.7% is more than 2/3. A share that can't be read, or is
   more than all, is refused, and the form says which rule is in force instead.
 - A fixed number and a fraction's minimum are separate settings. Pressing "a number" starts it at
@@ -103,7 +108,8 @@ links, even where a count filled their chairs.
   title, the bylaws and the recorded motions stay too. The answer is the one that typing those counts
   would give.
 - It doesn't ask or record. It's saved, and is one step of Undo.
-- An edit that's still in its field is entered first, as a step of its own.
+- An edit that's still in its field is entered first, as a step of its own. If it's refused, no
+  votes are added.
 - While the counts don't add up, or if nobody is yet to vote, it changes nothing and says why.
 - These yeses aren't guesses, so the minutes name them under For. A chair that becomes a yes loses a
   mark that came only from votes.
@@ -122,7 +128,8 @@ links, even where a count filled their chairs.
 - It asks first. The question gives the result, how many would become abstainers, and the guessed
   chairs, named or not, that keep names out of the record. A guess isn't listed if the names would
   be left out anyway, for want of a quorum or of any name.
-- An edit that's still in its field is entered before the question is asked.
+- An edit that's still in its field is entered before the question is asked. If it's refused,
+  there's no question.
 - It's refused, with the reason, while the counts don't add up, or once 50 motions are recorded.
 - The next motion has no title and no votes. Seats, names, attendance and bylaws stay. The recused
   in the room are yet to vote, and the recused and absent are absent. Marks go or stay as with Clear
@@ -265,7 +272,7 @@ the working under each gauge, the table of other wordings, the sentences not nam
 setting each control changes, the order in which a count takes chairs, showing and confirming a
 guess, refusing a number, "Not entered yet", saving, undo, links and asking before a meeting is
 replaced. So are the questions before recording, reopening and clearing, refusing to record or to take
-a show of hands, and the copied minutes.
+a show of hands, stopping either at a refused edit, and the copied minutes.
 
 `whole_page.tests` opens generated meetings, and compares what the page shows with a slow clerk that
 shares no function with the rules. The clerk writes minutes too, which `words/recording.tests` and

@@ -108,7 +108,7 @@ SLIPS = [
     ("recording: the roll is taken before the rest abstain", "words/recording.stet",
      "write_roll(closed.board,", "write_roll(meeting.board,", "words/recording.tests"),
     ("recording: a count that's still in its field misses the question", "views/entry.stet",
-     "if state.draft is not none {", "if false {", "motions.tests"),
+     "if state.draft is none { return none }", "if true { return none }", "motions.tests"),
     ("recording: a link carries the minutes", "sharing.stet",
      "json.encode(state.meeting.vote())", "json.encode(state.meeting)", "one_off.tests"),
 

@@ -3,7 +3,7 @@ import test_tabs { BrowserTab, css, open_blank_tab, open_tab, role, wait }
 import ./examples
 import ./rules/counts { Field }
 import ./secretary {
-  copy_minutes, enter, press, question, record, saved_meeting, score, shown_counts,
+  copy_minutes, enter, messages, press, question, record, saved_meeting, score, shown_counts,
 }
 
 with test_tabs
@@ -36,8 +36,7 @@ test "a count that's refused stops a show of hands, and the next press takes it"
   tab.type(role(:field, "No"), "5x")
   tab.click(rest)
   expect score(tab) == "4–2, 3 yet to vote" and tab.value(role(:field, "No")) == "2"
-  expect tab.texts(css(".toast"))
-    == ["No votes were added. “No” takes a whole number from 0 to 60."]
+  expect messages(tab) == ["No votes were added. “No” takes a whole number from 0 to 60."]
   expect tab.is_disabled("Undo") and saved_meeting(tab) == examples.close_vote
   tab.click(rest)
   expect score(tab) == "7–2, yes to no"
@@ -93,7 +92,7 @@ fn open_with_history(browser: Str, is_fixed: Bool) -> BrowserTab {
 }
 
 // What a field says as it refuses an edit.
-fn complaints(tab: BrowserTab) -> List<Text> { tab.texts(css(".toast, .bylaws .problem")) }
+fn complaints(tab: BrowserTab) -> List<Text> { messages(tab) + tab.texts(css(".bylaws .problem")) }
 
 // Enter, in a second browser, shows whether the edit is one to refuse, and what should follow.
 test "a press stops at any edit that Enter would refuse, and otherwise does what it would after Enter" (
@@ -116,7 +115,7 @@ test "a press stops at any edit that Enter would refuse, and otherwise does what
   if complaints(twin) is [complaint] {
     expect tab.count(css("dialog")) == 0 and saved_meeting(tab) == before
     expect tab.value(role(:field, label)) == in_force and tab.is_enabled("Redo")
-    [message] = tab.texts(css(".toast")) else panic("the press should give one message")
+    [message] = messages(tab) else panic("the press should give one message")
     expect message.starts_with(button.refusal)
     expect message.ends_with(complaint.cut_text(" The rule in force").0)
     press(tab, button.label, is_safari)

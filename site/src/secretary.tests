@@ -98,6 +98,11 @@ pub fn reopen(tab: BrowserTab) {
   tab.click("Reopen it")
 }
 
+// What each toast says, without its button for dismissing it.
+pub fn messages(tab: BrowserTab) -> List<Text> {
+  tab.texts(css(".toast")).map(text => text.replace(" ×", ""))
+}
+
 // What the open question says, below its heading.
 pub fn question(tab: BrowserTab) -> Text { tab.texts(css("dialog p")).join(" ") }
 

@@ -5,11 +5,11 @@ import ../rules/meeting { max_recorded }
 import ../state
 import ../words/recording
 import ../words/verdict
-import ./entry { enter_draft }
+import ./entry { enter_draft, keep_draft }
 
 // The button is never disabled, so that a press can enter a last count, or be told what's wrong.
 pub view RecordButton() {
-  <button id="record" class="primary" on.click={ask_to_record()}>
+  <button id="record" class="primary" on.mousedown={keep_draft(event)} on.click={ask_to_record()}>
     <Icon name={icons.gavel}/>"Record this motion"
   </button>
 }
@@ -17,7 +17,7 @@ pub view RecordButton() {
 action ask_to_record() {
   skip if running
 
-  await enter_draft("button#record")
+  if await enter_draft("button#record") is some(reason) { return refuse(reason) }
   if obstacle() is some(reason) { return refuse(reason) }
   asked_about = copy state.meeting
   is_wanted = await dialog.confirm(

@@ -1,6 +1,6 @@
 import ../rules/threshold { Comparison, Count, Minimum, Proportion, Requirement }
 import ../words/fraction { Problem }
-import ./entry { Entry }
+import ./entry { Entry, tell_button }
 import ./stepper { Stepper }
 
 const common_fractions: List<Text> = ["1/3", "1/2", "2/3", "3/4"]
@@ -27,6 +27,7 @@ pub view RequirementForm(
 
   fn ask_for(comparison: Comparison, text: Str) {
     share = fraction.parse(comparison, text) catch problem {
+      _ = tell_button("“{subject.title}: fraction” was refused. {problem.message}")
       @refused = (fraction.write(@standing.share), problem)
       @standing.share
     }
