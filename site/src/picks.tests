@@ -3,7 +3,9 @@ import test_tabs { BrowserTab, css, open_tab, role }
 import ./rules/counts { Field }
 import ./rules/samples { Few }
 import ./rules/tally { Status }
-import ./secretary { enter, menu_of, saved_meeting, shown_counts }
+import ./secretary {
+  call_roll, enter, headline, mark, marked, menu_of, messages, saved_meeting, score, shown_counts,
+}
 
 with test_tabs
 
@@ -69,4 +71,37 @@ test "a chair's menu takes no pick once the count that was still in its field do
   tab.fire_event("Greta: Yet to vote", "click")
   tab.press("n")
   expect shown_counts(tab) == "13 1 13 1 0 4 2 0" and chairs(tab)[6] == :waiting
+}
+
+const check_it = "That count rested on a guess, so please check it."
+
+test "saying who cast a typed vote adds a vote, and the page asks her to check the count" {
+  tab = open_tab("/")
+  tab.click("New")
+  enter(tab, "Yes", "3")
+  mark(tab, "Seat 6: Yet to vote", "Yes")
+  expect tab.value(role(:field, "Yes")) == "4"
+  expect messages(tab).has("Yes went from 3 to 4. {check_it} OK")
+
+  enter(tab, "Yes", "3")
+  expect tab.is_visible("Seat 6: Yes") and headline(tab).ends_with("Not settled")
+  mark(tab, "Seat 7: Yet to vote", "No")
+  expect score(tab) == "3–1, 3 yet to vote" and not tab.has_text(css(".page"), "went from")
+}
+
+test "under Names too, she's told of just the counts that rested on a guess" {
+  tab = open_tab("/")
+  enter(tab, "Present", "11")
+  mark(tab, "Hiro: Yet to vote", "Yes")
+  expect marked(tab) == ["Luis: Yet to vote (a guess)"] and messages(tab).is_empty()
+
+  tab.click("Names")
+  call_roll(tab, 11, "Yes")
+  expect shown_counts(tab) == "13 1 12 1 0 6 2 0"
+  expect messages(tab) == ["Present went from 11 to 12. {check_it} OK"]
+}
+
+test "the form doesn't suggest that a pick replaces a guess" {
+  expect open_tab("/").texts(css(".room .hint"))
+    == ["These numbers fill chairs by guessing. A pick changes only its own chair."]
 }
