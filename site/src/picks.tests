@@ -1,10 +1,13 @@
 // What a pick at a chair, or under Names, does to the counts.
 import test_tabs { BrowserTab, css, open_tab, role }
+import ./rules/board { Board, Guess, Seat }
 import ./rules/counts { Field }
+import ./rules/meeting { Meeting }
 import ./rules/samples { Few }
 import ./rules/tally { Status }
 import ./secretary {
-  call_roll, enter, headline, mark, marked, menu_of, messages, saved_meeting, score, shown_counts,
+  call_roll, enter, headline, mark, marked, menu_of, messages, open_meeting, saved_meeting, score,
+  shown_counts,
 }
 
 with test_tabs
@@ -104,4 +107,55 @@ test "under Names too, she's told of just the counts that rested on a guess" {
 test "the form doesn't suggest that a pick replaces a guess" {
   expect open_tab("/").texts(css(".room .hint"))
     == ["These numbers fill chairs by guessing. A pick changes only its own chair."]
+}
+
+// A mark about a vote is only ever on a chair that may vote.
+data SampleChair { status: Status, is_named: Bool, guess: Guess? }
+  where guess is none or guess == :standing or status is :yes | :no | :abstain | :waiting
+
+type SampleChairs = List<SampleChair> where 1 <= it.size <= 4
+
+test "a pick changes one chair, and names each count that it changes and that rested on a guess" (
+  start: SampleChairs,
+  seat: u8,
+  status: Status,
+  is_under_names: Bool,
+) {
+  set_time_limit(120s)
+  var seats = start.map(it => Seat {
+    name: if it.is_named { "Ada" } else { "" },
+    status: it.status,
+    guess: it.guess,
+  })
+
+  tab = open_meeting(Meeting { board: Board { seats } })
+  index = Int(seat) % seats.size
+  before = counted(chairs(tab))
+  try_to_pick(tab, index + 1, status, is_under_names)
+  seats[index] = Seat { name: seats[index].name, status }
+  expect saved_meeting(tab).board.seats == seats
+
+  guessed = start.filter(it => it.guess is not none)
+  var expected = List<Text>()
+  for place, field in Field.all {
+    rested_on_a_guess = if field is :yes | :no | :abstain {
+      guessed.any(it => it.status.label == field.label)
+    } else {
+      guessed.any(it => it.guess == :standing)
+    }
+
+    after = tab.value(role(:field, field.label))
+    if rested_on_a_guess and after != "{before[place]}" {
+      expected.push("{field.label} went from {before[place]} to {after}.")
+    }
+  }
+
+  request = if expected.size == 1 {
+    check_it
+  } else {
+    "Those counts rested on a guess, so please check them."
+  }
+
+  expect messages(tab)
+    == if expected.is_empty() { [] } else { ["{expected.join(" ")} {request} OK"] }
 }
