@@ -95,12 +95,23 @@ A count can't say who did what, so the page guesses, and says where it has.
 - Among chairs in the same state, a count changes a guessed one before any other.
 - Clear votes removes the marks that came only from votes or abstentions. Those from attendance,
   recusal or a vacancy stay.
+- When a pick changes a count that rested on a guess, the page says so at once, under Names too. It
+  gives each such count's name, and its number before and after, and asks you to check it. Any other
+  pick brings no message.
+  - Yes, No or Abstained rests on a guess if a guessed chair, named or not, has that vote.
+  - The other counts do if any chair is a guess about attendance, recusal or a vacancy.
+  - The message goes after 20 seconds, when the next such message comes, or once its counts have all
+    changed again.
 - Marks are saved, travel in links and follow Undo. They never affect a verdict.
 
 **The limit:** the totals are right, but a guess may be the wrong person. When no chair in that state
 is a guess, a count changes one that you recorded, by its order round the table, and marks it. So
 lowering Yes can still take back a real vote. The examples have no marks, and nor do older saves and
 links, even where a count filled their chairs.
+
+**A pick never replaces a guess at another chair.** The page can't know what you meant, so a pick
+changes only its own chair. If you enter Yes 3, and then pick Yes for one of those three whose chair
+the page didn't guess, Yes is 4. Enter Yes 3 again, and a guessed yes goes while your pick stays.
 
 ### A show of hands
 
@@ -218,6 +229,9 @@ These hold for every board and every bylaw that the page accepts. The claims are
 - Counts that add up give a table with exactly those counts, and every table's counts are accepted.
 - Setting one count leaves the other numbers in the form alone. That a pick shows in those numbers,
   and that none can be made while they don't add up, is only tested.
+- The counts to check after a pick include every one that changed and rested on a guess, with its
+  true numbers before and after. A table with no guess has none. That no other count is listed, that
+  a pick changes only its own chair, and the message itself, are only tested.
 - Clear votes keeps the names, attendance and recusals, and just the marks that came from those.
   Where a mark came from is only tested.
 - After a count, every chair that isn't a guess is one that was there before, with the same name and

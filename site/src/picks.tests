@@ -1,5 +1,5 @@
 // What a pick at a chair, or under Names, does to the counts.
-import test_tabs { BrowserTab, css, open_tab, role }
+import test_tabs { BrowserTab, css, open_tab, role, wait }
 import ./rules/board { Board, Guess, Seat }
 import ./rules/counts { Field }
 import ./rules/meeting { Meeting }
@@ -84,7 +84,7 @@ test "saying who cast a typed vote adds a vote, and the page asks her to check t
   enter(tab, "Yes", "3")
   mark(tab, "Seat 6: Yet to vote", "Yes")
   expect tab.value(role(:field, "Yes")) == "4"
-  expect messages(tab).has("Yes went from 3 to 4. {check_it} OK")
+  expect messages(tab).has("Yes went from 3 to 4. {check_it}")
 
   enter(tab, "Yes", "3")
   expect tab.is_visible("Seat 6: Yes") and headline(tab).ends_with("Not settled")
@@ -101,7 +101,7 @@ test "under Names too, she's told of just the counts that rested on a guess" {
   tab.click("Names")
   call_roll(tab, 11, "Yes")
   expect shown_counts(tab) == "13 1 12 1 0 6 2 0"
-  expect messages(tab) == ["Present went from 11 to 12. {check_it} OK"]
+  expect messages(tab) == ["Present went from 11 to 12. {check_it}"]
 }
 
 test "the form doesn't suggest that a pick replaces a guess" {
@@ -156,6 +156,20 @@ test "a pick changes one chair, and names each count that it changes and that re
     "Those counts rested on a guess, so please check them."
   }
 
-  expect messages(tab)
-    == if expected.is_empty() { [] } else { ["{expected.join(" ")} {request} OK"] }
+  expect messages(tab) == if expected.is_empty() { [] } else { ["{expected.join(" ")} {request}"] }
+}
+
+test "a warning outlasts other picks, and gives way to the next one or to Undo" {
+  tab = open_tab("/")
+  enter(tab, "Yes", "5")
+  mark(tab, "Hiro: Yet to vote", "Yes")
+  mark(tab, "Esi: No", "Abstained")
+  wait(10s)
+  expect messages(tab) == ["Yes went from 5 to 6. {check_it}"]
+
+  tab.click("Imani: Yet to vote")
+  tab.press("y")
+  expect messages(tab) == ["Yes went from 6 to 7. {check_it}"]
+  tab.click("Undo")
+  expect messages(tab).is_empty()
 }

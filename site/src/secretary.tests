@@ -98,9 +98,9 @@ pub fn reopen(tab: BrowserTab) {
   tab.click("Reopen it")
 }
 
-// What each toast says, without its button for dismissing it.
+// What each toast says, without the buttons that follow its last sentence.
 pub fn messages(tab: BrowserTab) -> List<Text> {
-  tab.texts(css(".toast")).map(text => text.replace(" ×", ""))
+  tab.texts(css(".toast")).map(text => "{text.cut_last('.').0}.")
 }
 
 // What the open question says, below its heading.

@@ -2,9 +2,9 @@ import icons { Drawing, Icon }
 import widgets/menus
 import ../rules/board { Seat }
 import ../rules/tally { Status }
-import ../state
 import ../words/names { seat_name }
 import ./geometry
+import ./pick { pick_status }
 
 // With more seats than this, the names would overlap, so they're left to the tooltips.
 const max_named_seats = 17
@@ -66,7 +66,7 @@ pub view StatusItems(seat: Seat, index: Int) {
     <menus.RadioItem
       checked={status == seat.status}
       aria-keyshortcuts={shortcut(status)}
-      on.click={state.set_status(index, status)}
+      on.click={pick_status(index, status)}
     >
       <span class="chair sample status-{status.name}"><Icon name={icon(status)}/></span>
       <span>{status.label}</span>

@@ -25,9 +25,7 @@ pub view CountsForm() {
     <button on.click={state.clear_votes()}><Icon name={icons.eraser}/>"Clear votes"</button>
     <RestButton/>
   </div>
-  <p class="hint">
-    "These numbers fill chairs by guessing. To say who did what, pick their chair."
-  </p>
+  <p class="hint">"These numbers fill chairs by guessing. A pick changes only its own chair."</p>
   <RecordButton/>
 }
 

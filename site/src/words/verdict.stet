@@ -7,6 +7,7 @@ import ../rules/door { can_leave, departures, has_quorum_if_all_come, one_depart
 import ../rules/forecast {
   Forecast, abstentions_to_void, forecast, no_ending_is_missed, no_to_block, yes_to_carry,
 }
+import ../rules/shifts { Shift }
 import ../rules/tally { Status, Tally }
 import ../rules/threshold { Count }
 
@@ -189,5 +190,14 @@ pub fn explain_mismatch(mismatch: Mismatch) -> Text {
       "More are recused and absent ({recused}) than are out of the room ({away})."
     :too_many_votes(votes, voters) =>
       "There are more votes and abstentions ({votes}) than members present who may vote ({voters})."
+  }
+}
+
+pub fn ask_to_check(shifts: [Shift]) -> Text {
+  changes = shifts.map(it => "{it.field.label} went from {it.before} to {it.after}.").join(" ")
+  if shifts.size == 1 {
+    "{changes} That count rested on a guess, so please check it."
+  } else {
+    "{changes} Those counts rested on a guess, so please check them."
   }
 }
