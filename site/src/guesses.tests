@@ -1,7 +1,7 @@
 import test_tabs { css, open_tab }
 import ./examples
 import ./rules/counts { Field }
-import ./secretary { copy_minutes, enter, mark, marked, record, saved_meeting, score }
+import ./secretary { copy_minutes, enter, mark, marked, question, record, saved_meeting, score }
 
 with test_tabs
 
@@ -100,6 +100,36 @@ test "when lowering Seats removes a named member, everyone is marked and there's
   tab.click("Undo")
   expect tab.is_visible("Luis: Absent") and marked(tab).is_empty()
   expect saved_meeting(tab) == with_luis
+}
+
+test "when a named chair that was vacant by a guess goes, everyone is marked and there's no roll" {
+  tab = open_tab("/")
+  for (label, count) in [("Vacancies", "2"), ("Seats", "11"), ("Vacancies", "0")] {
+    enter(tab, label, count)
+  }
+
+  left = examples.close_vote.board.seats[..11]
+  everyone = left.map(it => "{it.name}: {it.status.label} (a guess)")
+  expect marked(tab) == everyone
+  tab.reload()
+  expect marked(tab) == everyone
+
+  tab.click("Record this motion")
+  chairs = left.map(it => "{it.name}’s chair").join(", ")
+  expect question(tab).contains("keeps all names out of the record: {chairs}.")
+  tab.click("Record it")
+  expect copy_minutes(tab).lines().size == 1
+}
+
+test "a vacancy that she confirmed marks nobody when its chair goes" {
+  tab = open_tab("/")
+  enter(tab, "Vacancies", "2")
+  mark(tab, "Seat 12: Vacant (a guess)", "Vacant")
+  enter(tab, "Seats", "11")
+  enter(tab, "Vacancies", "0")
+  expect marked(tab).is_empty()
+  record(tab)
+  expect copy_minutes(tab).contains(" Absent: Kavya. ")
 }
 
 test "a nameless guess is marked once it's named, even on a board too large for name cards" {
