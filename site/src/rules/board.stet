@@ -67,9 +67,10 @@ pub fn Board.rearrange(edit self, target: Tally) {
     every i, was in old @seats { @seats[i].name == was.name }
   }
 
-  // If a member's name has left the table, no member's attendance is taken as known.
+  // If a name has left the table, and she hadn't said that its chair was vacant, no member's
+  // attendance is taken as known.
   claim every was in old @seats {
-    if was.status != :vacant and not was.name.is_blank() {
+    if not was.name.is_blank() and not (was.status == :vacant and was.guess is none) {
       @seats.any(seat => seat.name == was.name)
         or @seats.all(seat => seat.status == :vacant or seat.guess == :standing)
     }

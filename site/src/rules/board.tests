@@ -211,6 +211,31 @@ test "after any counts and a show of hands, a table with no mark has just the di
   expect shown == recorded.map(status => if status == :waiting { Status.yes } else { status })
 }
 
+// The states that a count asks for, on a table of up to four.
+type Recount = List<Common> where 1 <= it.size <= 4
+type LaterCounts = List<Recount> where it.size <= 4
+
+// With no such mark left, the minutes would have a roll.
+test "after any counts, a table with no mark about attendance has just the members she recorded" (
+  recorded: [Common; 4],
+  recounts: LaterCounts,
+) {
+  start = Board { seats: List.filled_by(4, i => Seat { name: "{i}", status: recorded[i].status }) }
+  var board = copy start
+  for recount in recounts {
+    board.rearrange(Board { seats: recount.map(it => Seat { status: it.status }) }.tally())
+  }
+
+  if members(board).is_empty() or board.seats.any(seat => seat.guess == :standing) { return }
+  expect members(board) == members(start)
+}
+
+fn members(board: Board) -> List<(Text, Bool, Bool)> {
+  board.seats
+    .filter(seat => seat.status != :vacant)
+    .map(seat => (seat.name, seat.status.is_present, seat.status.is_recused))
+}
+
 fn names(board: Board) -> List<Text> {
   board.seats.map(seat => seat.name).filter(name => not name.is_blank())
 }
