@@ -46,6 +46,7 @@ So must these, about what you enter:
 
 - A pick that the page accepts always shows in the counts.
 - A press that refuses an edit records nothing and adds no vote.
+- Removing a named chair that's vacant by a guess always leaves marks.
 
 Where the brief is silent, the page decides as follows. Check these against your bylaws.
 
@@ -88,8 +89,9 @@ A count can't say who did what, so the page guesses, and says where it has.
 - A chair that a typed or stepped count changes or adds is a guess, until you pick a state in its
   menu, even the same state. A show of hands settles some guesses too, as it says below.
 - When lowering Seats removes the chair of a member who has a name, every member who's left is
-  marked as a guess about attendance, since the wrong one may have gone. Removing only nameless or
-  vacant chairs marks just the chairs that the count changes.
+  marked as a guess about attendance, since the wrong one may have gone. The same goes for a chair
+  that has a name and is vacant only by a guess. Removing only nameless chairs, or vacancies that you
+  confirmed, marks just the chairs that the count changes.
 - If a guessed chair has a name, it gets a "?" on the table, and "(a guess)" in its label and under
   Names.
 - Among chairs in the same state, a count changes a guessed one before any other.
@@ -240,10 +242,9 @@ These hold for every board and every bylaw that the page accepts. The claims are
   choice of one chair, and only tested for a whole count.
 - Unless the board shrinks, a typed count leaves every name in its chair. Which names go when it
   does shrink is only tested.
-- If one count takes a member's name off the table altogether, every member who's left is marked as
-  a guess about attendance. That doesn't cover a member whose chair an earlier count guessed was
-  vacant: that chair can go and leave no mark (bug 2 in REVIEWS.md). Two members who share a name,
-  and that removing a nameless or vacant chair marks nobody else, are only tested.
+- If a count takes a name off the table altogether, and its chair was a member's or was vacant only by
+  a guess, every member who's left is marked as a guess about attendance. Two chairs that share a
+  name, and that removing a nameless chair or a confirmed vacancy marks nobody else, are only tested.
 
 **A show of hands**
 

@@ -125,7 +125,7 @@ SLIPS = [
     ("shrinking: a named member goes and leaves no mark", "rules/board.stet",
      "has_lost_a_member = true", "has_lost_a_member = false", PROVE),
     ("shrinking: a vacant chair's name counts as a member", "rules/board.stet",
-     "if gone.is_named_member()", "if not gone.name.is_blank()", "rules/board.tests"),
+     "if gone.may_be_named_member()", "if not gone.name.is_blank()", "rules/board.tests"),
 ]
 
 

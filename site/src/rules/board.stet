@@ -17,6 +17,11 @@ pub fn Seat.is_guess(self) -> Bool { @guess is not none }
 // A name on a vacant chair isn't a member's.
 pub fn Seat.is_named_member(self) -> Bool { @status != :vacant and not @name.is_blank() }
 
+// If the vacancy is only a guess, it may still be.
+fn Seat.may_be_named_member(self) -> Bool {
+  (@status != :vacant or @is_guess()) and not @name.is_blank()
+}
+
 fn Seat.guess_at(edit self, status: Status) {
   is_only_a_vote = may_vote(@status) and may_vote(status) and @guess != :standing
   is_withdrawn = @guess == :withdrawal or (@guess is none and @status is :no | :abstain)
@@ -50,8 +55,8 @@ pub fn Board.tally(self) -> Tally {
 }
 
 // Makes the board match a tally by changing few seats, so that the others keep their names and
-// their votes. Those that it changes or adds become guesses, and so does every member if a named
-// member's chair goes.
+// their votes. Those that it changes or adds become guesses, and so does every member if a chair
+// goes that may be a named member's.
 pub fn Board.rearrange(edit self, target: Tally) {
   require target.seats() >= 1
   claim @tally() == target
@@ -109,7 +114,7 @@ fn Board.lacking(self, target: Tally) -> Status? {
 
 // Removes the chairs that the target has no room for. Those are the ones left over when a copy of
 // the table is filled in plain order, so guesses have no say in which names are kept.
-// Returns whether any of them was a named member's.
+// Returns whether any of them may have been a named member's.
 fn Board.shrink(edit self, target: Tally) -> Bool {
   proved require target.seats() >= 1
   claim terminates
@@ -119,7 +124,7 @@ fn Board.shrink(edit self, target: Tally) -> Bool {
     @seats.count(it => it == seat) <= old @seats.count(it => it == seat)
   }
 
-  claim result or every was in old @seats { not was.is_named_member() or @seats.has(was) }
+  claim result or every was in old @seats { not was.may_be_named_member() or @seats.has(was) }
 
   var trial = copy self, has_lost_a_member = false
   while @seats.size > target.seats() {
@@ -133,7 +138,7 @@ fn Board.shrink(edit self, target: Tally) -> Bool {
       some(to) => trial.seats[trial.next_in_order(from)].status = to
       none => {
         gone = @seats.remove(trial.drop_seat(from))
-        if gone.is_named_member() { has_lost_a_member = true }
+        if gone.may_be_named_member() { has_lost_a_member = true }
       }
     }
 

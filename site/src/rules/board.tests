@@ -23,14 +23,21 @@ test "losing a named member marks every member who's left, named or not, and no 
   expect board.seats == [trio.seats[0], trio.seats[2], nameless].map(doubted) + [vacant]
 }
 
+test "losing a named chair that was vacant only by a guess marks every member who's left" {
+  var board = Board { seats: trio.seats + [Seat { name: "Di", status: :vacant, guess: :standing }] }
+  board.rearrange(trio.tally())
+  expect board.seats == trio.seats.map(doubted)
+}
+
 test "a member is missed even if another has the same name" {
   var board = Board { seats: [trio.seats[0], trio.seats[0]] }
   board.rearrange(Tally { no: 1 })
   expect board.seats == [doubted(trio.seats[0])]
 }
 
-test "losing a nameless member or a vacant chair, even one with a name, marks nobody" {
+test "losing a nameless chair or a confirmed vacancy, even one with a name, marks nobody" {
   gone = each(
+    Seat { status: :vacant, guess: :standing },
     Seat { status: :yes },
     Seat { name: " ", status: :yes },
     Seat { name: "Di", status: :vacant },
@@ -63,10 +70,11 @@ test "rearranging keeps every seat that it can" (start: SampleTally, goal: Sampl
   expect board.seats.count(seat => kept.has(seat)) == shared
 }
 
-// Whether a named member's chair has gone, where no two chairs have the same name.
+// Whether a named chair has gone, other than a vacancy that she confirmed. No two chairs have the
+// same name.
 fn has_lost_a_member(before: [Seat], after: [Seat]) -> Bool {
   before.any(
-    was => was.status != :vacant
+    was => (was.status != :vacant or was.guess is not none)
       and not was.name.is_blank()
       and after.all(it => it.name != was.name)
   )
