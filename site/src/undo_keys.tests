@@ -1,7 +1,7 @@
 // The keys for Undo and Redo, which mustn't reach the browser's own undo.
-import test_tabs { open_tab, role }
+import test_tabs { BrowserTab, css, open_tab, role }
 import ./secretary {
-  call_roll, copy_minutes, enter, headline, menu_of, record, saved_meeting, score,
+  call_roll, copy_minutes, enter, headline, menu_of, record, saved_meeting, score, shown_counts,
 }
 
 with test_tabs
@@ -43,4 +43,82 @@ test "in the title, the keys undo a letter and then a whole count, and the focus
   tab.press("ctrl+z")
   expect tab.is_focused("Motion") and headline(tab) == "It could go either way. Not settled"
   expect tab.value(role(:field, "No")) == "2" and score(tab) == "4–2, 3 yet to vote"
+}
+
+type Change = title | count | fraction | name | pick
+type Changes = List<Change> where 1 <= it.size <= 3
+
+fn make(tab: BrowserTab, change: Change, number: Int) {
+  if change is :name | :pick { tab.click("Names") }
+  match change {
+    :title => tab.type("Motion", "{number}")
+    :count => enter(tab, "No", "{3 + 2 * number}")  // The third of these doesn't add up.
+    :fraction => enter(tab, "Majority: fraction", "{number + 1}/5")
+    :name => tab.type("Seat 2", "{number}")
+    :pick => call_roll(tab, 1, "No")
+  }
+
+  if change is :name | :pick { tab.click("Done") }
+}
+
+table Spot  | is_under_names: Bool {
+  title     | false
+  count     | false
+  fraction  | false
+  minimum   | false
+  name      | true
+  menu      | true
+  open_menu | true
+  done      | true
+}
+
+fn target(spot: Spot) -> Text {
+  match spot {
+    :title => "Motion"
+    :count => role(:field, "No")
+    :fraction => "Majority: fraction"
+    :minimum => role(:field, "Minimum attendance")
+    :name => "Seat 3"
+    :menu | :open_menu => menu_of(1)
+    :done => "Done"
+  }
+}
+
+table Key  | keys: Str      | button: Str {
+  undo     | "ctrl+z"       | "Undo"
+  mac_undo | "meta+z"       | "Undo"
+  redo     | "ctrl+shift+z" | "Redo"
+}
+
+type Keys = List<Key> where it.size <= 3
+
+fn fields(tab: BrowserTab) -> List<Text> {
+  [shown_counts(tab), tab.value("Motion"), tab.value("Majority: fraction"), headline(tab)]
+}
+
+// A second browser makes the same changes, and presses the buttons.
+test "wherever the focus is, the keys do just what the buttons do, and the focus stays" (
+  changes: Changes,
+  spot: Spot,
+  keys: Keys,
+) {
+  set_time_limit(120s)
+  (tab, twin) = (open_tab("/"), open_tab("/", browser: "twin"))
+  for number, change in changes {
+    for either in [tab, twin] { make(either, change, number) }
+  }
+
+  if spot.is_under_names { tab.click("Names") }
+  if tab.is_disabled(target(spot)) { return }
+  if spot == :open_menu { tab.click(target(spot)) } else { tab.focus(target(spot)) }
+  for key in [Key.undo] + keys {
+    tab.press(key.keys)
+    if twin.is_enabled(key.button) { twin.click(key.button) }
+    expect saved_meeting(tab) == saved_meeting(twin) and fields(tab) == fields(twin)
+    expect if spot == :open_menu {
+      tab.count(css("[role=menu] :focus")) == 1
+    } else {
+      tab.is_focused(target(spot))
+    }
+  }
 }
