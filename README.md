@@ -80,6 +80,9 @@ Where the brief is silent, the page decides as follows. Check these against your
   the number that was needed just before. The fraction and its minimum are set aside, and come back
   together. Only that tab remembers them, so after a reload, or once it has opened another meeting,
   they're 1/2 and 1.
+- Ctrl+Z and Ctrl+Shift+Z (⌘ on a Mac) do what Undo and Redo do, under Names and in a text field too,
+  and leave the focus where it is. In a text field, Ctrl+Y is also Redo. But while a count or a bylaw
+  is still in its field, Ctrl+Z takes back just that edit, and Redo's keys do nothing.
 - A board has 1 to 60 seats, each with one vote. There are no proxies or casting votes.
 
 ### Guesses
@@ -285,7 +288,7 @@ the page says when it has refused one.
 All that's drawn: the rings, gauges, chairs, map, tables, ticker and the layout on a phone. So are
 the working under each gauge, the table of other wordings, the sentences not named above, which
 setting each control changes, the order in which a count takes chairs, showing and confirming a
-guess, refusing a number, "Not entered yet", saving, undo, links and asking before a meeting is
+guess, refusing a number, "Not entered yet", saving, undo and its keys, links and asking before a meeting is
 replaced. So are the questions before recording, reopening and clearing, refusing to record or to take
 a show of hands, stopping either at a refused edit, and the copied minutes.
 

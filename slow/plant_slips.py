@@ -68,7 +68,7 @@ SLIPS = [
      "inert={@is_stale}", "inert={false}", "app.tests"),
     ("Clear votes skips the chairs", "state.stet",
      "  change(it => it.board.clear_votes())\n", "", "app.tests"),
-    ("redo has the wrong keys", "app.stet", "mod+shift+z", "mod+shift+y", "state.tests"),
+    ("redo has the wrong keys", "undo_keys.stet", "mod+shift+z", "mod+shift+y", "state.tests"),
 
     # The claims and tests permitted these until a review.
     ("too many abstentions are said to break the quorum", "words/verdict.stet",

@@ -1,11 +1,11 @@
 import icons { Icon }
 import site
 import widgets/dialog
-import widgets/shortcuts { Command }
 import widgets/toasts
 import widgets/tooltips
 import ./sharing { IncomingLink }
 import ./state
+import ./undo_keys
 import ./views/answer { Answer, Ticker }
 import ./views/boardroom { Boardroom }
 import ./views/bylaws_form { BylawsForm }
@@ -19,22 +19,8 @@ import ./views/what_if { Departures, OtherWordings }
 
 const config = site.Config { base: "./" }
 
-type Step = back | forward
-
-const commands: List<Command<Step>> = [
-  Command { id: Step.back, label: "Undo", keys: "mod+z" },
-  Command { id: Step.forward, label: "Redo", keys: "mod+shift+z" },
-]
-
-var listener = shortcuts.Listener()
-
-fn press(key: KeyEvent) {
-  step = @listener.press(key, commands) else return
-  if step == :back { state.undo() } else { state.redo() }
-}
-
 view Page() {
-  <div class="page" on.keydown={press(event)}>
+  <div class="page" on.keydown={undo_keys.hear(event)}>
     <Masthead/>
     <main>
       if state.is_save_unreadable {

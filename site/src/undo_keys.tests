@@ -1,7 +1,10 @@
 // The keys for Undo and Redo, which mustn't reach the browser's own undo.
 import test_tabs { BrowserTab, css, open_tab, role }
+import ./rules/board { Board, Seat }
+import ./rules/meeting { Meeting }
 import ./secretary {
-  call_roll, copy_minutes, enter, headline, menu_of, record, saved_meeting, score, shown_counts,
+  call_roll, copy_minutes, enter, headline, link_to, menu_of, record, saved_meeting, score,
+  shown_counts,
 }
 
 with test_tabs
@@ -52,10 +55,10 @@ fn make(tab: BrowserTab, change: Change, number: Int) {
   if change is :name | :pick { tab.click("Names") }
   match change {
     :title => tab.type("Motion", "{number}")
-    :count => enter(tab, "No", "{3 + 2 * number}")  // The third of these doesn't add up.
+    :count => enter(tab, "No", "{1 + number}")  // The third of these doesn't add up.
     :fraction => enter(tab, "Majority: fraction", "{number + 1}/5")
     :name => tab.type("Seat 2", "{number}")
-    :pick => call_roll(tab, 1, "No")
+    :pick => if tab.is_enabled(menu_of(1)) { call_roll(tab, 1, "No") }
   }
 
   if change is :name | :pick { tab.click("Done") }
@@ -78,7 +81,7 @@ fn target(spot: Spot) -> Text {
     :count => role(:field, "No")
     :fraction => "Majority: fraction"
     :minimum => role(:field, "Minimum attendance")
-    :name => "Seat 3"
+    :name => "Seat 1"
     :menu | :open_menu => menu_of(1)
     :done => "Done"
   }
@@ -103,7 +106,8 @@ test "wherever the focus is, the keys do just what the buttons do, and the focus
   keys: Keys,
 ) {
   set_time_limit(120s)
-  (tab, twin) = (open_tab("/"), open_tab("/", browser: "twin"))
+  link = link_to(Meeting { board: Board { seats: List.filled(2, Seat { status: :waiting }) } })
+  (tab, twin) = (open_tab(link), open_tab(link, browser: "twin"))
   for number, change in changes {
     for either in [tab, twin] { make(either, change, number) }
   }
@@ -116,9 +120,49 @@ test "wherever the focus is, the keys do just what the buttons do, and the focus
     if twin.is_enabled(key.button) { twin.click(key.button) }
     expect saved_meeting(tab) == saved_meeting(twin) and fields(tab) == fields(twin)
     expect if spot == :open_menu {
-      tab.count(css("[role=menu] :focus")) == 1
+      tab.count(css("[role=menu]:focus-within")) == 1
     } else {
       tab.is_focused(target(spot))
     }
   }
+}
+
+test "an edit that's still in its field is undone alone, and isn't lost to Redo" {
+  label = each("No", "Majority: fraction")
+  tab = open_tab("/")
+  tab.click("Yes: one more")
+  tab.click("Abstained: one more")
+  tab.click("Undo")
+  (before, in_force) = (saved_meeting(tab), tab.value(role(:field, label)))
+
+  tab.type(role(:field, label), "3")
+  tab.press("ctrl+shift+z")
+  expect tab.value(role(:field, label)) == "3" and saved_meeting(tab) == before
+  tab.press("ctrl+z")
+  expect tab.value(role(:field, label)) == in_force and not tab.is_visible("Not entered yet")
+  tab.press("tab")
+  expect saved_meeting(tab) == before and tab.is_enabled("Redo")
+}
+
+test "in a text field, Ctrl+Y still brings back what was typed" {
+  tab = open_tab("/")
+  tab.type("Motion", "Adjourn")
+  tab.press("ctrl+z")
+  expect tab.value("Motion") != "Adjourn"
+  tab.press("ctrl+y")
+  expect tab.value("Motion") == "Adjourn"
+}
+
+test "Escape still closes Names, and the keys work from a message that's shown over it" {
+  tab = open_tab("/")
+  enter(tab, "Yes", "5")
+  tab.click("Names")
+  tab.type("Seat 1", "Ada")
+  call_roll(tab, 8, "Yes")
+  tab.press("f8")
+  expect tab.is_focused("OK")
+  tab.press("ctrl+z")
+  expect tab.value("Seat 1") == "Ada" and score(tab) == "5–2, 2 yet to vote"
+  tab.press("escape")
+  expect not tab.is_visible("Done")
 }

@@ -3,6 +3,7 @@ import widgets/dialog
 import widgets/menus
 import ../rules/board { Seat }
 import ../state
+import ../undo_keys
 import ../words/verdict
 import ./chair { StatusItems, status_label }
 
@@ -11,7 +12,7 @@ pub view NamesButton() {
 
   <button on.click={@is_open = true}><Icon name={icons.users}/>"Names"</button>
   if @is_open {
-    <dialog.Dialog aria-label="Name the members" on.close={@is_open = false}>
+    <dialog.Dialog aria-label="Name the members" on.close={@is_open = false} on.keydown={undo_keys.hear(event)}>
       <form on.submit={@is_open = false}>
         <h2>"Name the members"</h2>
         <p class="hint">
