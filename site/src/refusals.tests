@@ -150,3 +150,15 @@ test "in a real browser, a slow click or a tap stops at a refused edit in any fi
     tab.click("Dismiss")
   }
 }
+
+// A browser reports an edit only if it differs from the last one that it knows the field had.
+test "the same refused edit, typed again without leaving the field, stops a press too" {
+  tab = open_blank_tab()
+  tab.add_touch_screen()  // This moves the test to Chromium.
+  tab.visit("/")
+  tab.type(role(:field, "No"), "5x")
+  tab.press(each("enter", "ctrl+z"))
+  tab.type(role(:field, "No"), "5x")
+  tab.click(rest)
+  expect score(tab) == "4–2, 3 yet to vote" and tab.value(role(:field, "No")) == "2"
+}

@@ -12,7 +12,11 @@ pub view NamesButton() {
 
   <button on.click={@is_open = true}><Icon name={icons.users}/>"Names"</button>
   if @is_open {
-    <dialog.Dialog aria-label="Name the members" on.close={@is_open = false} on.keydown={undo_keys.hear(event)}>
+    <dialog.Dialog
+      aria-label="Name the members"
+      on.close={@is_open = false}
+      on.keydown={undo_keys.hear(event)}
+    >
       <form on.submit={@is_open = false}>
         <h2>"Name the members"</h2>
         <p class="hint">
