@@ -126,6 +126,21 @@ SLIPS = [
      "has_lost_a_member = true", "has_lost_a_member = false", PROVE),
     ("shrinking: a vacant chair's name counts as a member", "rules/board.stet",
      "if gone.may_be_named_member()", "if not gone.name.is_blank()", "rules/board.tests"),
+    ("shrinking: a guessed vacancy passes for a confirmed one", "rules/board.stet",
+     "(@status != :vacant or @is_guess()) and", "@status != :vacant and", PROVE),
+
+    # Each of these would let a pick, a press or a key do something that she didn't mean.
+    ("entering: Names offers a pick while the counts don't add up", "views/names.stet",
+     "disabled={state.mismatch is not none}", "disabled={false}", "views/names.tests"),
+    ("entering: a click comes after its field has refused the edit", "views/record_button.stet",
+     "on.mousedown={keep_draft(event)}", "on.dblclick={keep_draft(event)}", "refusals.tests"),
+    ("entering: an earlier refusal stops a later press", "views/entry.stet",
+     "(@is_button_entering, @refusal) = (true, none)", "@is_button_entering = true",
+     "refusals.tests"),
+    ("entering: a nameless guess brings no warning", "rules/shifts.stet",
+     ":yes => seat.is_guess() and", ':yes => seat.is_guess() and seat.name != "" and', PROVE),
+    ("entering: Names doesn't hear the keys for Undo", "views/names.stet",
+     "on.keydown={undo_keys.hear(event)}", "on.keyup={undo_keys.hear(event)}", "undo_keys.tests"),
 ]
 
 
