@@ -1,9 +1,10 @@
 // A press that finds an edit still in its field, and refuses it.
-import test_tabs { BrowserTab, css, open_blank_tab, open_tab, role, wait }
+import test_tabs { BrowserTab, css, open_tab, role, wait }
 import ./examples
 import ./rules/counts { Field }
 import ./secretary {
-  copy_minutes, enter, messages, press, question, record, saved_meeting, score, shown_counts,
+  copy_minutes, enter, messages, open_in_chromium, press, question, record, saved_meeting, score,
+  shown_counts,
 }
 
 with test_tabs
@@ -129,9 +130,7 @@ test "a press stops at any edit that Enter would refuse, and otherwise does what
 test "in a real browser, a slow click or a tap stops at a refused edit in any field" {
   set_time_limit(120s)
   (button, is_touch) = (each(Button.all), each(false, true))
-  tab = open_blank_tab()
-  tab.add_touch_screen()
-  tab.visit("/")
+  tab = open_in_chromium()
   if is_touch { tab.resize(390, 800) }
 
   for label in fields(false) {
@@ -153,9 +152,7 @@ test "in a real browser, a slow click or a tap stops at a refused edit in any fi
 
 // A browser reports an edit only if it differs from the last one that it knows the field had.
 test "the same refused edit, typed again without leaving the field, stops a press too" {
-  tab = open_blank_tab()
-  tab.add_touch_screen()  // This moves the test to Chromium.
-  tab.visit("/")
+  tab = open_in_chromium()
   tab.type(role(:field, "No"), "5x")
   tab.press(each("enter", "ctrl+z"))
   tab.type(role(:field, "No"), "5x")

@@ -1,7 +1,7 @@
 // What page tests do and read, in the secretary's terms.
 import codec
 import json
-import test_tabs { BrowserTab, css, open_tab, role }
+import test_tabs { BrowserTab, css, open_blank_tab, open_tab, role }
 import ./rules/counts { Counts, Field }
 import ./examples
 import ./rules/meeting { Meeting }
@@ -9,6 +9,14 @@ import ./rules/meeting { Meeting }
 pub fn link_to(meeting: Meeting) -> Text { "/#{codec.base64_url(json.encode(meeting))}" }
 
 pub fn open_meeting(meeting: Meeting) -> BrowserTab { open_tab(link_to(meeting)) }
+
+// The simulated browser has no touch screen, so asking for one moves a test to Chromium.
+pub fn open_in_chromium() -> BrowserTab {
+  tab = open_blank_tab()
+  tab.add_touch_screen()
+  tab.visit("/")
+  tab
+}
 
 // Copies a link to the current vote, and returns an address that another tab can open.
 pub fn copy_link(tab: BrowserTab) -> Text {

@@ -3,15 +3,16 @@ import test_tabs { BrowserTab, css, open_tab, role }
 import ./rules/board { Board, Seat }
 import ./rules/meeting { Meeting }
 import ./secretary {
-  call_roll, copy_minutes, enter, headline, link_to, menu_of, record, saved_meeting, score,
-  shown_counts,
+  call_roll, copy_minutes, enter, headline, link_to, menu_of, open_in_chromium, record,
+  saved_meeting, score, shown_counts,
 }
 
 with test_tabs
 
 test "under Names, the keys take back a pick and bring it back, and leave the names alone" {
+  set_time_limit(120s)
   names: List<Text> = ["Ada", "Bo", "Cy", "Di", "Ed", "Flo", "Gus"]
-  tab = open_tab("/")
+  tab = open_in_chromium()  // The simulated browser has no undo of its own to erase a name.
   tab.click("New")
   tab.click("Names")
   for index, name in names { tab.type("Seat {index + 1}", name) }
