@@ -288,9 +288,9 @@ the page says when it has refused one.
 All that's drawn: the rings, gauges, chairs, map, tables, ticker and the layout on a phone. So are
 the working under each gauge, the table of other wordings, the sentences not named above, which
 setting each control changes, the order in which a count takes chairs, showing and confirming a
-guess, refusing a number, "Not entered yet", saving, undo and its keys, links and asking before a meeting is
-replaced. So are the questions before recording, reopening and clearing, refusing to record or to take
-a show of hands, stopping either at a refused edit, and the copied minutes.
+guess, refusing a number, "Not entered yet", saving, undo and its keys, links and asking before a
+meeting is replaced. So are the questions before recording, reopening and clearing, refusing to
+record or to take a show of hands, stopping either at a refused edit, and the copied minutes.
 
 `whole_page.tests` opens generated meetings, and compares what the page shows with a slow clerk that
 shares no function with the rules. The clerk writes minutes too, which `words/recording.tests` and
