@@ -176,6 +176,16 @@ the page didn't guess, Yes is 4. Enter Yes 3 again, and a guessed yes goes while
   and the page says so. The same goes if it changes the minutes while Reopen, Clear the minutes, New
   or an example is asking. A link's question keeps its count up to date instead.
 
+## Limits
+
+- A click on a copy button can be lost while a count is still in its field, so press Enter first.
+- "It can no longer carry" speaks only of those in the room, and has no warning about latecomers.
+- Tick **For this motion only** before you change the majority, or the change lasts.
+- A count that goes up and back is taken as a slip, so a show of hands after it leaves no mark.
+- Lowering Seats may take a nameless member to be the one who left, and then marks nobody.
+- On a phone, the message about a pick can cover Done under Names until it's dismissed.
+- Undo from the browser's own menu isn't the page's, and hasn't been tried.
+
 ## What's proved
 
 These hold for every board and every bylaw that the page accepts. The claims are in
