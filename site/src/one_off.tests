@@ -1,12 +1,12 @@
 // A majority for one motion.
 import codec
 import json
-import test_tabs { BrowserTab, open_tab }
+import test_tabs { BrowserTab, css, open_tab }
 import ./examples
 import ./rules/bylaws { MajorityRule }
 import ./rules/meeting { Meeting }
 import ./rules/threshold { Requirement, Threshold }
-import ./secretary { copy_link, enter, link_to, saved_meeting }
+import ./secretary { copy_link, enter, link_to, record, reopen, results, saved_meeting }
 
 with test_tabs
 
@@ -86,4 +86,44 @@ test "a link holds the majority in force, and neither the box nor what it rememb
 
   other = open_tab(each(copy_link(tab), link_to(ticked)), browser: "other")
   expect not other.is_checked(box) and saved_meeting(other) == plain
+}
+
+// A threshold as its form shows it, such as "at least 2/3, minimum 5".
+fn shown(tab: BrowserTab, subject: Str, minimum: Str) -> Text {
+  kind = tab.texts(css("[aria-label='{subject}: kind of threshold'] [aria-pressed=true]"))[0]
+  "{kind} {tab.value("{subject}: fraction")}, minimum {tab.value(minimum)}"
+}
+
+fn shown_quorum(tab: BrowserTab) -> Text { shown(tab, "Quorum", "Minimum attendance") }
+fn shown_majority(tab: BrowserTab) -> Text { shown(tab, "Majority", "Minimum yes votes") }
+
+test "the fractions that are set aside follow recording, Reopen, Undo and Redo" {
+  tab = open_tab("/")
+  tab.click("Quorum: at least")
+  tab.click("Quorum: 2/3")
+  enter(tab, "Minimum attendance", "5")
+  tab.click("Quorum: a number")
+  tab.click(box)
+  tab.click("Majority: 3/4")
+  tab.click("Majority: a number")
+  expect tab.value("Members needed") == "8" and tab.value("Yes votes needed") == "7"
+
+  record(tab)
+  expect results(tab) == ["Failed"] and not tab.is_checked(box)
+  expect shown_majority(tab) == "more than 1/2, minimum 1"
+  tab.click("Quorum: more than")
+  expect shown_quorum(tab) == "more than 2/3, minimum 5"
+
+  reopen(tab)
+  expect tab.value("Members needed") == "8" and tab.value("Yes votes needed") == "7"
+  tab.click("Undo")
+  expect shown_majority(tab) == "more than 1/2, minimum 1" and not tab.is_checked(box)
+
+  tab.click("Redo")
+  tab.click("Quorum: at least")
+  tab.click("Majority: more than")
+  expect shown_quorum(tab) == "at least 2/3, minimum 5"
+  expect shown_majority(tab) == "more than 3/4, minimum 1" and tab.is_checked(box)
+  tab.click(box)
+  expect shown_majority(tab) == "more than 1/2, minimum 1"
 }

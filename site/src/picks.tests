@@ -173,3 +173,21 @@ test "a warning outlasts other picks, and gives way to the next one or to Undo" 
   tab.click("Undo")
   expect messages(tab).is_empty()
 }
+
+test "one warning gives every count that a pick changed, and goes after 20 seconds" {
+  tab = open_tab("/")
+  enter(tab, "Present", "11")
+  enter(tab, "No", "3")
+  expect marked(tab) == ["Luis: No (a guess)"]
+  tab.click("Names")
+  call_roll(tab, 12, "Recused and absent")
+  expect marked(tab).is_empty()
+
+  wait(19s)
+  expect messages(tab) == [
+    "Present went from 11 to 10. Recused and absent went from 0 to 1. No went from 3 to 2. "
+      + "Those counts rested on a guess, so please check them.",
+  ]
+  wait(2s)
+  expect messages(tab).is_empty()
+}

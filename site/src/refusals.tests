@@ -159,3 +159,46 @@ test "the same refused edit, typed again without leaving the field, stops a pres
   tab.click(rest)
   expect score(tab) == "4–2, 3 yet to vote" and tab.value(role(:field, "No")) == "2"
 }
+
+// What a press says, once any earlier message has gone.
+fn refusal_of(tab: BrowserTab, button: Str) -> Text {
+  wait(1m)
+  tab.click(button)
+  messages(tab).join(" | ")
+}
+
+test "a show of hands names a refused edit first, then counts that don't add up, then the want of voters" {
+  tab = open_tab("/")
+  tab.click(rest)
+  expect score(tab) == "7–2, yes to no"
+  enter(tab, "Present", "13")
+  tab.type(role(:field, "No"), "5x")
+  expect refusal_of(tab, rest) == "No votes were added. “No” takes a whole number from 0 to 60."
+  expect refusal_of(tab, rest)
+    == "No votes were added. These numbers don’t add up. "
+      + "More members are present (13) than are in office (12)."
+
+  tab.click("Go back to the last ones that did")
+  expect refusal_of(tab, rest) == "No votes were added. Nobody is yet to vote."
+}
+
+test "recording names a refused edit first, then full minutes, then counts that don't add up" {
+  set_time_limit(120s)
+  button = "Record this motion"
+  tab = open_tab("/")
+  tab.click("New")
+  for _ in 0..50 { record(tab) }
+  enter(tab, "Yes", "8")
+  tab.type(role(:field, "No"), "5x")
+  expect refusal_of(tab, button)
+    == "The motion wasn’t recorded. “No” takes a whole number from 0 to 60."
+  expect refusal_of(tab, button)
+    == "The motion wasn’t recorded. The minutes are full, at 50 motions. Copy them and clear them first."
+
+  tab.click("Clear the minutes")
+  tab.click("Clear them")
+  expect tab.is_visible("These numbers don’t add up.")
+  expect refusal_of(tab, button)
+    == "The motion wasn’t recorded. These numbers don’t add up. "
+      + "There are more votes and abstentions (8) than members present who may vote (7)."
+}

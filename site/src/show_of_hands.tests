@@ -135,6 +135,19 @@ test "a show of hands doesn't confirm who's in the room, or whom a count chose" 
   expect tab.texts(css(".roll")).join("") == roll
 }
 
+test "an abstention that a count took back keeps the voters out of that motion's roll, and no other" {
+  tab = open_tab("/")
+  mark(tab, "Greta: Yet to vote", "Abstained")
+  enter(tab, "Abstained", "0")
+  tab.click(rest)
+  expect score(tab) == "7–2, yes to no" and marked(tab) == ["Greta: Yes (a guess)"]
+
+  tab.click("Record this motion")
+  expect question(tab).contains("out of the record: Greta’s chair.")
+  tab.click("Record it")
+  expect tab.texts(css(".roll")) == ["{attendance} Recused: Jonas."] and marked(tab).is_empty()
+}
+
 test "once a count has taken back every no, a show of hands leaves nobody in doubt" {
   tab = open_tab("/")
   enter(tab, "No", "0")

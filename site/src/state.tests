@@ -1,5 +1,6 @@
+import json
 import test_tabs { open_tab, wait }
-import ./secretary { enter, headline, reasons, shown_counts }
+import ./secretary { copy_minutes, enter, headline, marked, reasons, score, shown_counts }
 
 with test_tabs
 
@@ -65,4 +66,55 @@ test "she's told when her saved meeting can't be read, until she starts on anoth
   expect tab.is_visible(warning) and shown_counts(tab) == "13 1 10 1 0 4 2 0"
   tab.click("New")
   expect not tab.is_visible(warning)
+}
+
+// A save with each kind of mark and a recorded motion, just as the page wrote it.
+const with_every_mark =
+  `{"motion":"","board":{"seats":[{"name":"Ada","status":"yes","guess":"vote"},{"name":"Bo",`
+    + `"status":"absent","guess":"standing"},{"name":"Cy","status":"waiting"}]},`
+    + `"bylaws":{"quorum":{"requirement":{"share":{"comparison":"more_than","numerator":1,`
+    + `"denominator":2},"minimum":1},"base":"in_office","recused":"counted",`
+    + `"counts_abstainers":true},"majority":{"requirement":{"share":{"comparison":"more_than",`
+    + `"numerator":1,"denominator":2},"minimum":1},"base":"present","keeps_recused":false}},`
+    + `"minutes":[{"outcome":"defeated",`
+    + `"paragraph":"Present: 3 of the 3 members in office. A quorum required 2,`
+    + ` and 3 counted toward it. The vote was 1 for, 1 against and 1 abstaining,`
+    + ` with 3 required to carry. The motion failed.","roll":"Present: Ada, Bo, Cy.",`
+    + `"before":{"motion":"","board":{"seats":[{"name":"Ada","status":"yes"},{"name":"Bo",`
+    + `"status":"no"},{"name":"Cy","status":"waiting","guess":"withdrawal"}]},`
+    + `"bylaws":{"quorum":{"requirement":{"share":{"comparison":"more_than","numerator":1,`
+    + `"denominator":2},"minimum":1},"base":"in_office","recused":"counted",`
+    + `"counts_abstainers":true},"majority":{"requirement":{"share":{"comparison":"more_than",`
+    + `"numerator":2,"denominator":3},"minimum":1},"base":"present","keeps_recused":false}}},`
+    + `"usual_majority":{"requirement":{"share":{"comparison":"more_than","numerator":1,`
+    + `"denominator":2},"minimum":1},"base":"present","keeps_recused":false}}]}`
+
+test "a save is written just as it was read" {
+  expect json.encode(json.decode<Meeting>(with_every_mark)) == with_every_mark
+}
+
+test "each kind of mark in a save keeps its meaning, and a recorded motion its own majority" {
+  box = "For this motion only"
+  tab = open_tab("/")
+  tab.store(:unsent, "meeting", with_every_mark)
+  tab.reload()
+  expect score(tab) == "1–0, 1 yet to vote"
+  expect marked(tab) == ["Ada: Yes (a guess)", "Bo: Absent (a guess)"]
+  expect copy_minutes(tab)
+    == "1. Present: 3 of the 3 members in office. A quorum required 2, and 3 counted toward it. "
+      + "The vote was 1 for, 1 against and 1 abstaining, with 3 required to carry. The motion failed.\n"
+      + "Present: Ada, Bo, Cy."
+
+  tab.click("Clear votes")
+  expect marked(tab) == ["Bo: Absent (a guess)"]
+  secretary.reopen(tab)
+  expect score(tab) == "1–1, 1 yet to vote" and tab.is_checked(box)
+  expect tab.value("Majority: fraction") == "2/3"
+  expect tab.attribute("Majority: more than", "aria-pressed") == "true"
+
+  tab.click("The rest vote yes")
+  expect score(tab) == "2–1, yes to no" and marked(tab) == ["Cy: Yes (a guess)"]
+  expect headline(tab) == "The motion fails. Settled"
+  tab.click(box)
+  expect headline(tab) == "The motion carries. Settled"
 }

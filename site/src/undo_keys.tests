@@ -167,3 +167,19 @@ test "Escape still closes Names, and the keys work from a message that's shown o
   tab.press("escape")
   expect not tab.is_visible("Done")
 }
+
+test "in a name's field, the keys take back counts that don't add up before they take back the name" {
+  tab = open_tab("/")
+  enter(tab, "Present", "13")
+  tab.click("Names")
+  tab.type("Seat 7", "Gerda")
+  expect tab.count(css("dialog .warning")) == 1 and tab.is_disabled(menu_of(7))
+
+  tab.press("ctrl+z")
+  expect shown_counts(tab) == "13 1 10 1 0 4 2 0" and tab.value("Seat 7") == "Gerda"
+  expect tab.count(css("dialog .warning")) == 0 and tab.is_enabled(menu_of(7))
+  tab.press("ctrl+z")
+  expect tab.value("Seat 7") == "Greta"
+  tab.press("ctrl+y")
+  expect tab.value("Seat 7") == "Gerda"
+}
