@@ -107,7 +107,7 @@ SLIPS = [
      "seat => seat.is_guess()", 'seat => seat.is_guess() and seat.name != ""', PROVE),
     ("recording: the roll is taken before the rest abstain", "words/recording.stet",
      "write_roll(closed.board,", "write_roll(meeting.board,", "words/recording.tests"),
-    ("recording: a count that's still in its field misses the question", "views/entry.stet",
+    ("recording: a count that's still in its field misses the question", "views/press.stet",
      "if state.draft is none { return none }", "if true { return none }", "motions.tests"),
     ("recording: a link carries the minutes", "sharing.stet",
      "json.encode(state.meeting.vote())", "json.encode(state.meeting)", "one_off.tests"),
@@ -120,8 +120,8 @@ SLIPS = [
      "if seat.guess == :vote or (", "if seat.guess != :withdrawal or (", PROVE),
     ("hands: a no that a count took back passes for any guess", "rules/board.stet",
      "if is_withdrawn { :withdrawal }", "if is_withdrawn { :vote }", "show_of_hands.tests"),
-    ("hands: a count that's still in its field comes too late", "views/rest_button.stet",
-     '"button#rest"', '"button#none"', "show_of_hands.tests"),
+    ("hands: a count that's still in its field comes too late", "views/press.stet",
+     "  button.focus()\n", "  if job != :rest { button.focus() }\n", "show_of_hands.tests"),
     ("shrinking: a named member goes and leaves no mark", "rules/board.stet",
      "has_lost_a_member = true", "has_lost_a_member = false", PROVE),
     ("shrinking: a vacant chair's name counts as a member", "rules/board.stet",
@@ -132,10 +132,11 @@ SLIPS = [
     # Each of these would let a pick, a press or a key do something that she didn't mean.
     ("entering: Names offers a pick while the counts don't add up", "views/names.stet",
      "disabled={state.mismatch is not none}", "disabled={false}", "views/names.tests"),
-    ("entering: a click comes after its field has refused the edit", "views/record_button.stet",
-     "on.mousedown={keep_draft(event)}", "on.dblclick={keep_draft(event)}", "refusals.tests"),
-    ("entering: an earlier refusal stops a later press", "views/entry.stet",
-     "(@is_button_entering, @refusal) = (true, none)", "@is_button_entering = true",
+    ("entering: a click comes after its field has refused the edit", "views/press.stet",
+     "on.mousedown={if ", "on.mousedown={if job != :record and ", "refusals.tests"),
+    ("entering: an earlier refusal stops a later press", "views/press.stet",
+     "@entering = :under_way\n  button.focus()\n  await next_draw()\n  if @entering.take() is",
+     "@entering = @entering else :under_way\n  button.focus()\n  await next_draw()\n  if @entering is",
      "refusals.tests"),
     ("entering: a nameless guess brings no warning", "rules/shifts.stet",
      ":yes => seat.is_guess() and", ':yes => seat.is_guess() and seat.name != "" and', PROVE),

@@ -42,7 +42,7 @@ view Verdict() {
 view NoVerdict(mismatch: Mismatch) {
   <div class="answer tone-mismatch" class.pending={@is_pending}>
     <header>
-      <h2>"These numbers don’t add up."</h2>
+      <h2>{verdict.mismatch_headline}</h2>
       if @is_pending { <span class="tag">{not_entered}</span> }
     </header>
     <p>{verdict.explain_mismatch(mismatch)}</p>

@@ -1,8 +1,7 @@
 import icons { Icon }
 import ../rules/counts { Field }
 import ../state
-import ./record_button { RecordButton }
-import ./rest_button { RestButton }
+import ./press { RecordButton, RestButton }
 import ./stepper { Stepper }
 
 pub view CountsForm() {

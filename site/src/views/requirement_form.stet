@@ -1,6 +1,7 @@
 import ../rules/threshold { Comparison, Count, Minimum, Proportion, Requirement }
 import ../words/fraction { Problem }
-import ./entry { Entry, tell_button }
+import ./entry { Entry }
+import ./press { report_refusal }
 import ./stepper { Stepper }
 
 const common_fractions: List<Text> = ["1/3", "1/2", "2/3", "3/4"]
@@ -27,7 +28,8 @@ pub view RequirementForm(
 
   fn ask_for(comparison: Comparison, text: Str) {
     share = fraction.parse(comparison, text) catch problem {
-      _ = tell_button("“{subject.title}: fraction” was refused. {problem.message}")
+      reason = "“{subject.title}: fraction” was refused. {problem.message}"
+      report_refusal(reason, is_shown_in_form: true)
       @refused = (fraction.write(@standing.share), problem)
       @standing.share
     }

@@ -1,8 +1,8 @@
 import icons { Icon }
 import unicode
-import widgets/toasts
 import ../rules/threshold { Count, max_seats }
-import ./entry { Entry, tell_button }
+import ./entry { Entry }
+import ./press { report_refusal }
 
 // Keyboards for other scripts have digits of their own, such as ５ and ٥.
 fn read_number(text: Str) -> Int? {
@@ -22,8 +22,7 @@ fn read_number(text: Str) -> Int? {
 pub view Stepper(label: Str, count: Count, least: Count = 0, on.set: Count) {
   fn set(number: Int?) {
     if number is some(whole) and least <= whole <= max_seats { return on.set(whole) }
-    reason = "“{label}” takes a whole number from {least} to {max_seats}."
-    if not tell_button(reason) { toasts.show(reason, kind: :error) }
+    report_refusal("“{label}” takes a whole number from {least} to {max_seats}.")
   }
 
   <div class="stepper">

@@ -177,6 +177,8 @@ pub fn departure_risk(bylaws: Bylaws, tally: Tally) -> Text {
   "One departure wouldn’t void it. The quorum has {quorum.count - quorum.needed} to spare."
 }
 
+pub const mismatch_headline = "These numbers don’t add up."
+
 pub fn explain_mismatch(mismatch: Mismatch) -> Text {
   match mismatch {
     :no_seats => "A board needs at least one seat."
