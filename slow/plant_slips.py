@@ -67,7 +67,7 @@ SLIPS = [
     ("a stale drawing can be clicked", "app.stet",
      "inert={@is_stale}", "inert={false}", "app.tests"),
     ("Clear votes skips the chairs", "state.stet",
-     "  change(it => it.board.clear_votes())\n", "", "app.tests"),
+     "  change(it => it.meeting.board.clear_votes())\n", "", "app.tests"),
     ("redo has the wrong keys", "undo_keys.stet", "mod+shift+z", "mod+shift+y", "state.tests"),
 
     # The claims and tests permitted these until a review.
@@ -91,9 +91,9 @@ SLIPS = [
     ("only a win warns of latecomers", "words/scenarios.stet",
      ".settled() == :void { return none }", ".settled() != :carries { return none }", PROVE),
     ("a draft outlives its field", "state.stet",
-     "typed_in\n  @draft = none\n", "typed_in\n", "typing.tests"),
+     "typed_in\n    @draft = none\n", "typed_in\n", "typing.tests"),
     ("a minimum follows her into another meeting", "state.stet",
-     "  @set_aside = SetAside {}\n", "", "views/requirement_form.tests"),
+     "it = Session { meeting: other }", "it.meeting = other", "views/requirement_form.tests"),
 
     # Each of these would put something false in the minutes, or lose what's in them.
     ("recording: a recusal counts in the next motion", "rules/meeting.stet",

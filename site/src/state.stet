@@ -7,27 +7,12 @@ import ./rules/bylaws { MajorityRule, QuorumRule }
 import ./rules/counts { Counts }
 import ./rules/meeting { Meeting }
 import ./rules/tally { Status }
-import ./rules/threshold { Proportion, Requirement }
-import ./words/recording
+import ./state/session { Session, SetAside }
 
 type TextField = motion | name(index: Int)
 
-// The fractions to go back to from fixed numbers. They belong to this meeting, but aren't saved.
-// A majority for one motion has its own, so that the usual majority's waits untouched.
-pub data SetAside {
-  quorum: Proportion = Proportion {},
-  majority: Proportion = Proportion {},
-  one_off: Proportion = Proportion {},
-}
-
 pub var set_aside = SetAside {}
-
-// What was set aside as each of the latest motions was recorded in this tab, for Reopen.
-var set_aside_earlier = List<SetAside>()
-
-// What Undo brings back.
-data Snapshot { meeting: Meeting, set_aside: SetAside, set_aside_earlier: List<SetAside> }
-var history = History<Snapshot>.new()
+var history = History<Session>.new()
 
 // Where the latest change was typed, if it was.
 var last_typed_in: TextField? = none
@@ -61,7 +46,7 @@ pub live can_redo = @history.can_redo()
 // Undoing this tab's steps would now erase the other tab's work.
 fn follow_other_tab() {
   @history.clear()
-  @set_aside_earlier.clear()
+  @set_aside.before_recording = none
   forget_typing()
 }
 
@@ -79,43 +64,43 @@ fn set_unfinished(counts: Counts?) {
   @draft = none
 }
 
-fn snapshot() -> Snapshot {
-  Snapshot { meeting: @meeting, set_aside: @set_aside, set_aside_earlier: @set_aside_earlier }
-}
+fn current() -> Session { Session { meeting: @meeting, set_aside: @set_aside } }
 
-fn restore(restored: Snapshot) {
+fn restore(restored: Session) {
   @saved.set(restored.meeting)
   @set_aside = restored.set_aside
-  @set_aside_earlier = restored.set_aside_earlier
   forget_typing()
 }
 
 // Saves a change as a step that can be undone. A run of typing in one field is a single step.
-fn change(make_change: fn(edit Meeting), typed_in: TextField? = none) {
-  var next = copy @meeting
+// A change to what's set aside is no step by itself, since she can't see it.
+fn change(make_change: fn(edit Session), typed_in: TextField? = none) {
+  var next = current()
   make_change(edit next)
-  if next == @meeting { return }
+  if next.meeting != @meeting {
+    if typed_in is none or typed_in != @last_typed_in { @history.record(current()) }
+    @last_typed_in = typed_in
+    @draft = none
+    @saved.set(next.meeting)
+  }
 
-  if typed_in is none or typed_in != @last_typed_in { @history.record(snapshot()) }
-  @last_typed_in = typed_in
-  @draft = none
-  @saved.set(next)
+  @set_aside = next.set_aside
 }
 
 pub fn undo() {
   if @unfinished is not none { return discard_unfinished_counts() }
-  var restored = snapshot()
+  var restored = current()
   if @history.undo(edit restored) { restore(restored) }
 }
 
 pub fn redo() {
-  var restored = snapshot()
+  var restored = current()
   if @history.redo(edit restored) { restore(restored) }
 }
 
 pub fn set_counts(typed: Counts) {
   if typed.tally() is some(target) {
-    change(it => it.board.rearrange(target))
+    change(it => it.meeting.board.rearrange(target))
     set_unfinished(none)
   } else {
     set_unfinished(typed)
@@ -124,63 +109,38 @@ pub fn set_counts(typed: Counts) {
 
 pub fn discard_unfinished_counts() { set_unfinished(none) }
 
-pub fn set_quorum(rule: QuorumRule) {
-  kept = put_aside(@bylaws.quorum.requirement, rule.requirement, @set_aside.quorum)
-  change(it => it.bylaws.quorum = rule)
-  @set_aside.quorum = kept
-}
-
-pub fn set_majority(rule: MajorityRule) {
-  kept = put_aside(@bylaws.majority.requirement, rule.requirement, @majority_set_aside)
-  change(it => it.bylaws.majority = rule)
-  if @meeting.is_one_off() { @set_aside.one_off = kept } else { @set_aside.majority = kept }
-}
-
-pub fn set_one_off(is_one_off: Bool) {
-  change(it => it.set_one_off(is_one_off))
-  @set_aside.one_off = if is_one_off { @set_aside.majority } else { Proportion {} }
-}
-
-// A fraction is kept only for as long as a fixed number stands in its place.
-fn put_aside(before: Requirement, after: Requirement, earlier: Proportion) -> Proportion {
-  if after.share is none { before.proportion() else earlier } else { Proportion {} }
-}
+pub fn set_quorum(rule: QuorumRule) { change(it => it.set_quorum(rule)) }
+pub fn set_majority(rule: MajorityRule) { change(it => it.set_majority(rule)) }
+pub fn set_one_off(is_one_off: Bool) { change(it => it.set_one_off(is_one_off)) }
 
 pub fn set_status(index: Int, status: Status) {
   // Counts that don't add up couldn't show the pick, and mending them would wipe it.
   if @unfinished is not none { panic("no menu takes a pick while the counts don't add up") }
-  change(it => it.board.seats[index] = Seat { ..it.board.seats[index], status, guess: none })
+  seat = Seat { ..@meeting.board.seats[index], status, guess: none }
+  change(it => it.meeting.board.seats[index] = seat)
 }
 
-pub fn set_motion(motion: Str) { change(it => it.motion = motion, typed_in: :motion) }
+pub fn set_motion(motion: Str) { change(it => it.meeting.motion = motion, typed_in: :motion) }
 
 pub fn set_name(index: Int, name: Str) {
-  change(it => it.board.seats[index].name = name, typed_in: :name(index))
+  change(it => it.meeting.board.seats[index].name = name, typed_in: :name(index))
 }
 
 pub fn clear_votes() {
-  change(it => it.board.clear_votes())
+  change(it => it.meeting.board.clear_votes())
   set_counts(Counts { ..@typed_counts, yes: 0, no: 0, abstain: 0 })
 }
 
-pub fn vote_the_rest_yes() { change(it => it.board.vote_the_rest_yes()) }
+pub fn vote_the_rest_yes() { change(it => it.meeting.board.vote_the_rest_yes()) }
 
-pub fn record() {
-  change(it => recording.record(edit it))
-  @set_aside_earlier.push(@set_aside)
-  @set_aside.one_off = Proportion {}
-}
+pub fn record() { change(it => it.record()) }
 
 pub fn reopen() {
   set_unfinished(none)
   change(it => it.reopen())
-  @set_aside = @set_aside_earlier.pop() else SetAside {}
 }
 
-pub fn clear_minutes() {
-  change(it => it.minutes = [])
-  @set_aside_earlier.clear()
-}
+pub fn clear_minutes() { change(it => it.clear_minutes()) }
 
 // Undo doesn't outlast the tab, so she has to be asked before `open` when this is true.
 pub fn would_lose_work(other: Meeting) -> Bool {
@@ -189,8 +149,5 @@ pub fn would_lose_work(other: Meeting) -> Bool {
 
 pub fn open(other: Meeting) {
   set_unfinished(none)
-  if other == @meeting { return }
-  change(it => it = other)
-  @set_aside = SetAside {}
-  @set_aside_earlier.clear()
+  if other != @meeting { change(it => it = Session { meeting: other }) }
 }
