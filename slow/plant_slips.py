@@ -68,7 +68,7 @@ SLIPS = [
      "inert={@is_stale}", "inert={false}", "app.tests"),
     ("Clear votes skips the chairs", "state.stet",
      "  change(it => it.meeting.board.clear_votes())\n", "", "app.tests"),
-    ("redo has the wrong keys", "undo_keys.stet", "mod+shift+z", "mod+shift+y", "state.tests"),
+    ("redo has the wrong keys", "undo_keys.stet", "mod+shift+z", "mod+shift+y", "state/history.tests"),
 
     # The claims and tests permitted these until a review.
     ("too many abstentions are said to break the quorum", "words/verdict.stet",
@@ -90,8 +90,8 @@ SLIPS = [
      " and @guess != :standing", "", "guesses.tests"),
     ("only a win warns of latecomers", "words/scenarios.stet",
      ".settled() == :void { return none }", ".settled() != :carries { return none }", PROVE),
-    ("a draft outlives its field", "state.stet",
-     "typed_in\n    @draft = none\n", "typed_in\n", "typing.tests"),
+    ("a draft outlives its field", "state/history.stet",
+     "    typing.drop_draft()\n", "", "state/typing.tests"),
     ("a minimum follows her into another meeting", "state.stet",
      "it = Session { meeting: other }", "it.meeting = other", "views/requirement_form.tests"),
 
@@ -108,7 +108,7 @@ SLIPS = [
     ("recording: the roll is taken before the rest abstain", "words/recording.stet",
      "write_roll(closed.board,", "write_roll(meeting.board,", "words/recording.tests"),
     ("recording: a count that's still in its field misses the question", "views/press.stet",
-     "if state.draft is none { return none }", "if true { return none }", "motions.tests"),
+     "if typing.draft is none { return none }", "if true { return none }", "motions.tests"),
     ("recording: a link carries the minutes", "sharing.stet",
      "json.encode(state.meeting.vote())", "json.encode(state.meeting)", "one_off.tests"),
 

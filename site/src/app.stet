@@ -5,6 +5,7 @@ import widgets/toasts
 import widgets/tooltips
 import ./sharing { IncomingLink }
 import ./state
+import ./state/history
 import ./undo_keys
 import ./views/answer { Answer, Ticker }
 import ./views/boardroom { Boardroom }
@@ -23,7 +24,7 @@ view Page() {
   <div class="page" on.keydown={undo_keys.hear(event)}>
     <Masthead/>
     <main>
-      if state.is_save_unreadable {
+      if history.is_save_unreadable {
         <p class="alert warning" role="alert">
           "The meeting that was saved in this browser couldn’t be read, so this is an example."
         </p>

@@ -1,7 +1,8 @@
 // The keys for Undo and Redo. The page takes them even in a text field, since the browser's own
 // undo has one list for all the fields, and would change one that she isn't in.
 import widgets/shortcuts { Command }
-import ./state
+import ./state/history
+import ./state/typing
 
 type Step = back | forward
 
@@ -22,7 +23,7 @@ pub fn hear(key: KeyEvent) {
   // The listener would otherwise leave a text field these keys.
   step = @listener.press(KeyEvent { ..key, in_text_field: false }, offered) else return
   match step {
-    :back => if state.draft is none { state.undo() } else { state.drop_draft() }
-    :forward => if state.draft is none { state.redo() }
+    :back => if typing.draft is none { history.undo() } else { typing.drop_draft() }
+    :forward => if typing.draft is none { history.redo() }
   }
 }

@@ -3,12 +3,13 @@ import ../rules/counts { Mismatch }
 import ../rules/door { one_departure_voids }
 import ../rules/forecast { forecast }
 import ../state
+import ../state/typing
 import ../words/scenarios
 import ../words/verdict
 
 const not_entered = "Not entered yet"
 
-live is_pending = state.draft is not none
+live is_pending = typing.draft is not none
 
 pub view Answer() {
   <div role="status">
@@ -46,9 +47,7 @@ view NoVerdict(mismatch: Mismatch) {
       if @is_pending { <span class="tag">{not_entered}</span> }
     </header>
     <p>{verdict.explain_mismatch(mismatch)}</p>
-    <button on.click={state.discard_unfinished_counts()}>
-      "Go back to the last ones that did"
-    </button>
+    <button on.click={typing.discard()}>"Go back to the last ones that did"</button>
   </div>
 }
 

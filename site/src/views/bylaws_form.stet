@@ -13,7 +13,7 @@ view QuorumForm(rule: QuorumRule) {
     <RequirementForm
       subject={:quorum}
       requirement={rule.requirement}
-      set_aside={state.set_aside.quorum}
+      set_aside={state.quorum_set_aside}
       whole={rule.measure(state.tally).denominator}
       on.set={set_quorum(QuorumRule { ..rule, requirement: value })}
     >

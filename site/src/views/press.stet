@@ -6,6 +6,7 @@ import widgets/dialog
 import widgets/toasts
 import ../rules/meeting { max_recorded }
 import ../state
+import ../state/typing
 import ../words/recording
 import ../words/verdict
 
@@ -40,7 +41,7 @@ view JobButton(job: Job, children: view(), ...button) {
   // then couldn't tell its refusal from an earlier one.
   <button
     id={job.name}
-    on.mousedown={if state.draft is not none { event.prevent_default() }}
+    on.mousedown={if typing.draft is not none { event.prevent_default() }}
     on.click={press()}
     ...
   >
@@ -55,7 +56,7 @@ var entering: Entering? = none
 // A field enters its edit as it loses the focus, so this gives the focus to the button.
 // Returns the reason if the field refuses the edit.
 fn enter_draft(job: Job) -> Text? {
-  if state.draft is none { return none }
+  if typing.draft is none { return none }
 
   button = document.get_element_by_id(job.name) else panic("the pressed button is on the page")
   @entering = :under_way

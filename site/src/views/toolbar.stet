@@ -4,6 +4,7 @@ import widgets/toasts
 import ../examples
 import ../rules/meeting { Meeting }
 import ../state
+import ../state/history
 import ../words/recording { with_loss }
 import ./ask { agrees }
 
@@ -36,8 +37,8 @@ pub view Toolbar() {
       class="ghost icon"
       aria-label="Undo"
       data-tip="Undo"
-      disabled={not state.can_undo}
-      on.click={state.undo()}
+      disabled={not history.can_undo}
+      on.click={history.undo()}
     >
       <Icon name={icons.undo_2}/>
     </button>
@@ -45,8 +46,8 @@ pub view Toolbar() {
       class="ghost icon"
       aria-label="Redo"
       data-tip="Redo"
-      disabled={not state.can_redo}
-      on.click={state.redo()}
+      disabled={not history.can_redo}
+      on.click={history.redo()}
     >
       <Icon name={icons.redo_2}/>
     </button>

@@ -1,6 +1,7 @@
 import json
 import test_tabs { open_tab, wait }
-import ./secretary { copy_minutes, enter, headline, marked, reasons, score, shown_counts }
+import ../rules/meeting { Meeting }
+import ../secretary { copy_minutes, enter, headline, marked, reasons, reopen, score, shown_counts }
 
 with test_tabs
 
@@ -107,7 +108,7 @@ test "each kind of mark in a save keeps its meaning, and a recorded motion its o
 
   tab.click("Clear votes")
   expect marked(tab) == ["Bo: Absent (a guess)"]
-  secretary.reopen(tab)
+  reopen(tab)
   expect score(tab) == "1–1, 1 yet to vote" and tab.is_checked(box)
   expect tab.value("Majority: fraction") == "2/3"
   expect tab.attribute("Majority: more than", "aria-pressed") == "true"

@@ -1,8 +1,8 @@
 import json
 import test_tabs { BrowserTab, css, open_tab, role }
-import ./examples
-import ./rules/counts { Counts, Field }
-import ./secretary { enter, saved_meeting }
+import ../examples
+import ../rules/counts { Counts, Field }
+import ../secretary { enter, saved_meeting }
 
 with test_tabs
 
