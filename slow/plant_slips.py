@@ -74,7 +74,7 @@ SLIPS = [
     ("too many abstentions are said to break the quorum", "words/verdict.stet",
      "{abstain.with_noun(", "{max(abstain, tally.waiting).with_noun(", "whole_page.tests"),
     ("a refused share becomes a simple majority", "views/requirement_form.stet",
-     "problem)\n      @standing.share", "problem)\n      threshold.more_than_half",
+     "problem)\n      @proportion.share", "problem)\n      threshold.more_than_half",
      "views/bylaws_form.tests"),
     ("a typed count wipes the name of the chair that it changes", "rules/board.stet",
      "  @status = status\n", '  @status = status\n  @name = ""\n', PROVE),
@@ -87,7 +87,7 @@ SLIPS = [
     ("a guess decides whose name goes", "rules/board.stet",
      "trial.next_in_order(from)", "trial.next_to_change(from)", "rules/board.tests"),
     ("a vote hides a guess about attendance", "rules/board.stet",
-     " and @guess != :standing", "", "guesses.tests"),
+     " and not @is_attendance_guessed()", "", "guesses.tests"),
     ("only a win warns of latecomers", "words/scenarios.stet",
      ".settled() == :void { return none }", ".settled() != :carries { return none }", PROVE),
     ("a draft outlives its field", "state/history.stet",

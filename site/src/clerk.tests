@@ -126,7 +126,7 @@ pub fn write_up(meeting: Meeting) -> Entry {
   var shown = if is_decided { 6 } else { 3 }
   for seat in meeting.board.seats {
     if seat.guess is not none { shown = min(shown, 3) }
-    if seat.guess == :standing { shown = 0 }
+    if seat.guess == :attendance { shown = 0 }
   }
 
   if meeting.board.seats.all(seat => seat.name == "" or seat.status == :vacant) { shown = 0 }

@@ -111,7 +111,7 @@ test "the form doesn't suggest that a pick replaces a guess" {
 
 // A mark about a vote is only ever on a chair that may vote.
 data SampleChair { status: Status, is_named: Bool, guess: Guess? }
-  where guess is none or guess == :standing or status is :yes | :no | :abstain | :waiting
+  where guess is none or guess == :attendance or status is :yes | :no | :abstain | :waiting
 
 type SampleChairs = List<SampleChair> where 1 <= it.size <= 4
 
@@ -141,7 +141,7 @@ test "a pick changes one chair, and names each count that it changes and that re
     rested_on_a_guess = if field is :yes | :no | :abstain {
       guessed.any(it => it.status.label == field.label)
     } else {
-      guessed.any(it => it.guess == :standing)
+      guessed.any(it => it.guess == :attendance)
     }
 
     after = tab.value(role(:field, field.label))

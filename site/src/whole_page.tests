@@ -48,7 +48,7 @@ test "the page agrees with the clerk on each of its six readings" {
 
 fn check_page(bylaws: Bylaws, seats: [Status]) {
   // The clerk knows nothing of guesses, so the page agrees only if they make no difference.
-  guesses: [Guess?; 4] = [none, :vote, :standing, :withdrawal]
+  guesses: [Guess?; 4] = [none, :vote, :attendance, :withdrawal]
   chairs = List.filled_by(seats.size, i => Seat { status: seats[i], guess: guesses[i % 4] })
   tab = open_meeting(Meeting { board: Board { seats: chairs }, bylaws })
 
@@ -79,8 +79,8 @@ fn number(seats: [Status], status: Status) -> Int { seats.count(seat => seat == 
 
 fn check_verdict(tab: BrowserTab, bylaws: Bylaws, seats: [Status]) {
   outcomes = possible(bylaws, seats)
-  (sentence, standing, _, tone) = wording(outcomes)
-  expect headline(tab) == "{sentence} {standing}" and tab.count(css(".answer.tone-{tone}")) == 1
+  (sentence, tag, _, tone) = wording(outcomes)
+  expect headline(tab) == "{sentence} {tag}" and tab.count(css(".answer.tone-{tone}")) == 1
 
   (yes, no) = (number(seats, :yes), number(seats, :no))
   expect tab.texts(css(".ticker.tone-{tone}")) == ["{sentence} {yes}–{no}"]

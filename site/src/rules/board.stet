@@ -3,16 +3,27 @@ import json { Json }
 import ./tally { Status, Tally }
 import ./threshold { max_seats }
 
-// A count can't say who did what, so a chair that it changes is a guess. `vote` means that counts
-// have only moved it between voting, abstaining and waiting. `withdrawal` means that too, and that
-// one took back a no or an abstention that she had recorded, which may have been the wrong
-// member's. `standing` means that a count has changed its attendance, its recusal or its vacancy,
-// or has had to choose which named member left the board.
-pub type Guess = vote | standing | withdrawal
+// A count can't say who did what, so a chair that it changes is a guess.
+pub type Guess =
+  // Counts have only moved it between voting, abstaining and waiting.
+  | vote
+  // A count has changed its attendance, its recusal or its vacancy, or has had to choose which
+  // named member left the board.
+  | attendance
+  // As for `vote`, but a count took back a no or an abstention that she had recorded, which may
+  // have been the wrong member's.
+  | withdrawal
+
+// Saves and links use this case's first name.
+pub Guess is Json { attendance as "standing" }
 
 pub data Seat is Json { name: Text = "", status: Status, guess: Guess? = none }
 
 pub fn Seat.is_guess(self) -> Bool { @guess is not none }
+
+// Such a guess outlasts the motion, and keeps every name out of a roll. Claims spell this test out,
+// so that they check it.
+pub fn Seat.is_attendance_guessed(self) -> Bool { @guess == :attendance }
 
 // A name on a vacant chair isn't a member's.
 pub fn Seat.is_named_member(self) -> Bool { @status != :vacant and not @name.is_blank() }
@@ -23,9 +34,9 @@ fn Seat.may_be_named_member(self) -> Bool {
 }
 
 fn Seat.guess_at(edit self, status: Status) {
-  is_only_a_vote = may_vote(@status) and may_vote(status) and @guess != :standing
+  is_only_a_vote = may_vote(@status) and may_vote(status) and not @is_attendance_guessed()
   is_withdrawn = @guess == :withdrawal or (@guess is none and @status is :no | :abstain)
-  @guess = if not is_only_a_vote { :standing } else if is_withdrawn { :withdrawal } else { :vote }
+  @guess = if not is_only_a_vote { :attendance } else if is_withdrawn { :withdrawal } else { :vote }
   @status = status
 }
 
@@ -77,7 +88,7 @@ pub fn Board.rearrange(edit self, target: Tally) {
   claim every was in old @seats {
     if not was.name.is_blank() and not (was.status == :vacant and was.guess is none) {
       @seats.any(seat => seat.name == was.name)
-        or @seats.all(seat => seat.status == :vacant or seat.guess == :standing)
+        or @seats.all(seat => seat.status == :vacant or seat.guess == :attendance)
     }
   }
 
@@ -92,7 +103,7 @@ pub fn Board.rearrange(edit self, target: Tally) {
 fn Board.doubt_attendance(edit self) {
   claim @tally() == old @tally() and @seats.size == old @seats.size
   claim every i, was in old @seats {
-    @seats[i] == if was.status == :vacant { was } else { Seat { ..was, guess: :standing } }
+    @seats[i] == if was.status == :vacant { was } else { Seat { ..was, guess: :attendance } }
   }
 
   claim every seat: Seat {
@@ -100,7 +111,7 @@ fn Board.doubt_attendance(edit self) {
   }
 
   for edit seat in @seats {
-    if seat.status != :vacant { seat.guess = :standing }
+    if seat.status != :vacant { seat.guess = :attendance }
   }
 }
 
@@ -171,7 +182,7 @@ fn Board.reseat(edit self, target: Tally) {
     to = lacking else return
     match spare {
       some(from) => @seats[@next_to_change(from)].guess_at(to)
-      none => @seats.push(Seat { status: to, guess: :standing })
+      none => @seats.push(Seat { status: to, guess: :attendance })
     }
 
     // Each pass moves one or two counts a step toward the target, and leaves the others alone.
@@ -270,13 +281,13 @@ pub fn Board.clear_votes(edit self) {
     @seats[i] == Seat {
       name: was.name,
       status: if was.status is :yes | :no | :abstain { :waiting } else { was.status },
-      guess: if was.guess == :standing { was.guess } else { none },
+      guess: if was.guess == :attendance { was.guess } else { none },
     }
   }
 
   for edit seat in @seats {
     if seat.status is :yes | :no | :abstain { seat.status = :waiting }
-    if seat.guess != :standing { seat.guess = none }
+    if not seat.is_attendance_guessed() { seat.guess = none }
   }
 }
 
@@ -311,7 +322,7 @@ pub fn Board.vote_the_rest_yes(edit self) {
           guess: match was.guess {
             none | :vote => none
             :withdrawal => if before.no + before.abstain == 0 { none } else { was.guess }
-            :standing => was.guess
+            :attendance => was.guess
           },
         }
       }

@@ -14,7 +14,7 @@ test "a smaller board loses the seat that's spare, and not simply the last" {
   expect board.seats == [trio.seats[0], trio.seats[2]].map(doubted)
 }
 
-fn doubted(seat: Seat) -> Seat { Seat { ..seat, guess: :standing } }
+fn doubted(seat: Seat) -> Seat { Seat { ..seat, guess: :attendance } }
 
 test "losing a named member marks every member who's left, named or not, and no vacant chair" {
   (nameless, vacant) = (Seat { status: :yes, guess: :vote }, Seat { name: "Di", status: :vacant })
@@ -24,7 +24,10 @@ test "losing a named member marks every member who's left, named or not, and no 
 }
 
 test "losing a named chair that was vacant only by a guess marks every member who's left" {
-  var board = Board { seats: trio.seats + [Seat { name: "Di", status: :vacant, guess: :standing }] }
+  var board = Board {
+    seats: trio.seats + [Seat { name: "Di", status: :vacant, guess: :attendance }],
+  }
+
   board.rearrange(trio.tally())
   expect board.seats == trio.seats.map(doubted)
 }
@@ -37,7 +40,7 @@ test "a member is missed even if another has the same name" {
 
 test "losing a nameless chair or a confirmed vacancy, even one with a name, marks nobody" {
   gone = each(
-    Seat { status: :vacant, guess: :standing },
+    Seat { status: :vacant, guess: :attendance },
     Seat { status: :yes },
     Seat { name: " ", status: :yes },
     Seat { name: "Di", status: :vacant },
@@ -155,7 +158,7 @@ test "a count changes the guesses first, and marks just what it changes, unless 
     is_only_a_vote =
       not is_doubted and [was.status, seat.status].all(it => it is :yes | :no | :waiting)
     from_votes = was.guess else if was.status == :no { Guess.withdrawal } else { Guess.vote }
-    expect seat.guess == if is_only_a_vote { from_votes } else { :standing }
+    expect seat.guess == if is_only_a_vote { from_votes } else { :attendance }
     if was.guess is none {
       guessed = before.seats.filter(it => it.status == was.status and it.guess is not none)
       expect not after.seats.any(
@@ -174,8 +177,8 @@ test "guesses have no say in which names a shrinking board keeps" (chairs: Sampl
 }
 
 test "a nameless chair goes before a named guess, and a nameless guess before either" {
-  ann = Seat { name: "Ann", status: :absent, guess: :standing }
-  (recorded, guessed) = (Seat { status: :absent }, Seat { status: :absent, guess: :standing })
+  ann = Seat { name: "Ann", status: :absent, guess: :attendance }
+  (recorded, guessed) = (Seat { status: :absent }, Seat { status: :absent, guess: :attendance })
   var board = Board { seats: [guessed, recorded, ann] }
   board.rearrange(Tally { absent: 2 })
   expect board.seats == [recorded, ann]
@@ -196,7 +199,7 @@ test "taking back a recorded no or abstention leaves its own mark, until the vot
 test "a chair that a count adds is a guess" {
   var board = trio
   board.rearrange(Tally { no: 1, recused: 1, absent: 2 })
-  expect board.seats == trio.seats + [Seat { status: :absent, guess: :standing }]
+  expect board.seats == trio.seats + [Seat { status: :absent, guess: :attendance }]
 }
 
 type Ballot = Status where it is :yes | :no | :abstain | :waiting
@@ -234,7 +237,7 @@ test "after any counts, a table with no mark about attendance has just the membe
     board.rearrange(Board { seats: recount.map(it => Seat { status: it.status }) }.tally())
   }
 
-  if members(board).is_empty() or board.seats.any(seat => seat.guess == :standing) { return }
+  if members(board).is_empty() or board.seats.any(seat => seat.guess == :attendance) { return }
   expect members(board) == members(start)
 }
 

@@ -17,7 +17,7 @@ pub fn without(tally: Tally, who: Status) -> Tally {
   claim result.seats() == tally.seats() and result.in_office() == tally.in_office()
   claim result.recused + result.recused_away == tally.recused + tally.recused_away
 
-  // Nobody else's vote or standing changes.
+  // Nobody else's vote, attendance or recusal changes.
   spec outside = if who == :recused { Status.recused_away } else { Status.absent }
   claim result.number(outside) == tally.number(outside) + 1
   claim every other: Status {

@@ -97,7 +97,7 @@ pub fn Meeting.move_on(edit self) {
         :recused_away | :absent => :absent
         :vacant => :vacant
       },
-      guess: if was.guess == :standing { was.guess } else { none },
+      guess: if was.guess == :attendance { was.guess } else { none },
     }
   }
 

@@ -27,7 +27,7 @@ pub fn has_names(board: Board) -> Bool { board.seats.any(seat => seat.is_named_m
 
 // One guess puts the other chairs in doubt too, so it keeps out whole groups.
 fn is_given(board: Board, has_quorum: Bool, group: Group) -> Bool {
-  if not has_names(board) or board.seats.any(seat => seat.guess == :standing) { return false }
+  if not has_names(board) or board.seats.any(seat => seat.is_attendance_guessed()) { return false }
   not group.is_vote or (has_quorum and not board.seats.any(seat => seat.is_guess()))
 }
 
@@ -44,7 +44,7 @@ pub fn listed(board: Board, has_quorum: Bool, group: Group) -> List<Int> {
   // Nobody is named on the strength of a guess, at their own chair or at any other.
   claim if not result.is_empty() {
     every seat in board.seats {
-      seat.guess is none or (seat.guess != :standing and group is :present | :absent | :recused)
+      seat.guess is none or (seat.guess != :attendance and group is :present | :absent | :recused)
     }
   }
 
@@ -62,7 +62,7 @@ pub fn listed(board: Board, has_quorum: Bool, group: Group) -> List<Int> {
 
 spec fn may_be_named(seats: [Seat], has_quorum: Bool, group: Group) -> Bool {
   (any seat in seats { seat.status != :vacant and not seat.name.is_blank() }) and match group {
-    :present | :absent | :recused => every seat in seats { seat.guess != :standing }
+    :present | :absent | :recused => every seat in seats { seat.guess != :attendance }
     :in_favor | :against | :abstaining => has_quorum and every seat in seats { seat.guess is none }
   }
 }

@@ -10,7 +10,7 @@ fn casts_doubt_on(seat: Seat, field: Field) -> Bool {
     :yes => seat.is_guess() and seat.status == :yes
     :no => seat.is_guess() and seat.status == :no
     :abstain => seat.is_guess() and seat.status == :abstain
-    :seats | :vacancies | :present | :recused | :recused_away => seat.guess == :standing
+    :seats | :vacancies | :present | :recused | :recused_away => seat.is_attendance_guessed()
   }
 }
 
@@ -35,7 +35,7 @@ pub fn shifts_to_check(before: Board, after: Board) -> List<Shift> {
         match (field, seat.status) {
           (:yes, :yes) | (:no, :no) | (:abstain, :abstain) => seat.guess is none
           (:yes | :no | :abstain, _) => true
-          else => seat.guess != :standing
+          else => seat.guess != :attendance
         }
       }
   }

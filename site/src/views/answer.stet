@@ -24,7 +24,7 @@ view Verdict() {
     <header>
       <h2>{@reading.headline}</h2>
       <span class="tag">
-        {if @is_pending { not_entered } else { @reading.standing }}
+        {if @is_pending { not_entered } else { @reading.tag }}
       </span>
     </header>
     <ul>

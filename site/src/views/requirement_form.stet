@@ -21,7 +21,8 @@ pub view RequirementForm(
   children: view(),
   on.set: Requirement,
 ) {
-  live standing = requirement.proportion() else set_aside
+  // The fraction in force, or else the one that would come back.
+  live proportion = requirement.proportion() else set_aside
 
   // A complaint is shown for as long as the fraction that was kept in its place stands.
   var refused: (Text, Problem)? = none
@@ -30,16 +31,16 @@ pub view RequirementForm(
     share = fraction.parse(comparison, text) catch problem {
       reason = "“{subject.title}: fraction” was refused. {problem.message}"
       report_refusal(reason, is_shown_in_form: true)
-      @refused = (fraction.write(@standing.share), problem)
-      @standing.share
+      @refused = (fraction.write(@proportion.share), problem)
+      @proportion.share
     }
 
-    on.set(Requirement { share, minimum: @standing.minimum })
+    on.set(Requirement { share, minimum: @proportion.minimum })
   }
 
   fn use_fraction(text: Str) {
     @refused = none
-    ask_for(@standing.share.comparison, text)
+    ask_for(@proportion.share.comparison, text)
   }
 
   fn use_fixed_number() {
@@ -52,7 +53,7 @@ pub view RequirementForm(
       <button
         aria-label="{subject.title}: {comparison.label}"
         aria-pressed={requirement.share?.comparison == comparison}
-        on.click={ask_for(comparison, fraction.write(@standing.share))}
+        on.click={ask_for(comparison, fraction.write(@proportion.share))}
       >
         {comparison.label}
       </button>

@@ -10,7 +10,7 @@ pub fn seat_name(seat: Seat, index: Size) -> Text {
 
 // One line, such as "Present: Ada, Seat 2. Absent: Cy.", unless it would name nobody.
 pub fn write_roll(board: Board, has_quorum: Bool) -> Text? {
-  claim if board.seats.any(seat => seat.guess == :standing) { result is none }
+  claim if board.seats.any(seat => seat.guess == :attendance) { result is none }
 
   var groups = List<Text>()
   for group in Group.all {
@@ -28,7 +28,7 @@ pub fn explain_gaps(board: Board, has_quorum: Bool) -> List<Text> {
   if not has_names(board) { return ["No member has a name, so there would be no roll."] }
 
   var sentences = List<Text>()
-  if guessed_chairs(board, [:standing]) is some(chairs) {
+  if guessed_chairs(board, [:attendance]) is some(chairs) {
     sentences.push(
       "A guess about attendance, recusal or a vacancy keeps all names out of the record: {chairs}."
     )

@@ -32,7 +32,7 @@ test "a guess at any one chair keeps out every vote, or the whole roll" {
   index = each(0..chairs.size)
   board.seats[index].guess = each(Guess.vote, Guess.withdrawal)
   expect write_roll(board, true) == attendance
-  board.seats[index].guess = Guess.standing
+  board.seats[index].guess = Guess.attendance
   expect write_roll(board, true) is none
 }
 
@@ -50,7 +50,7 @@ test "every guess that keeps names out is listed, named or not, and no other" {
   advice = "You can confirm each state under Names first."
   expect explain_gaps(board, true) == [votes, advice] and explain_gaps(board, false).is_empty()
 
-  for index in [1, 4, 7] { board.seats[index].guess = Guess.standing }
+  for index in [1, 4, 7] { board.seats[index].guess = Guess.attendance }
   all = "A guess about attendance, recusal or a vacancy keeps all names out of the record: "
     + "Seat 2, Cy’s chair, Seat 8."
   expect explain_gaps(board, true) == [all, votes, advice]

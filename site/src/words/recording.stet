@@ -44,7 +44,7 @@ fn write_up(meeting: Meeting) -> Recorded {
       and bylaws.majority.requirement.is_met(tally.yes, bylaws.majority.measure(final).denominator)
   }
 
-  claim if meeting.board.seats.any(seat => seat.guess == :standing) { result.roll is none }
+  claim if meeting.board.seats.any(seat => seat.guess == :attendance) { result.roll is none }
 
   closed = meeting.vote().closed()
   outcome = closed.bylaws.outcome(closed.board.tally())

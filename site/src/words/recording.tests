@@ -36,12 +36,12 @@ test "a guess that someone has yet to vote doesn't name them as abstaining" {
 test "the next motion keeps the attendance and its marks, and no title, vote or recusal" {
   var meeting = Meeting { ..meeting_of(Status.all), motion: "Adjourn" }
   meeting.board.seats[0].guess = Guess.vote
-  meeting.board.seats[4].guess = Guess.standing
+  meeting.board.seats[4].guess = Guess.attendance
   record(edit meeting)
 
   var next =
     meeting_of([:waiting, :waiting, :waiting, :waiting, :waiting, :absent, :absent, :vacant])
-  next.board.seats[4].guess = Guess.standing
+  next.board.seats[4].guess = Guess.attendance
   expect meeting.vote() == next.vote()
 }
 

@@ -72,7 +72,7 @@ pub fn late_arrivals(bylaws: Bylaws, tally: Tally) -> Text? {
 
 // How few of the absent could change a result that's called settled, if any of them could.
 pub fn arrivals_warning(bylaws: Bylaws, tally: Tally) -> Text? {
-  spec is_called_settled = reading(forecast(bylaws, tally)).standing == "Settled"
+  spec is_called_settled = reading(forecast(bylaws, tally)).tag == "Settled"
   claim (result is not none)
     == (is_called_settled and any voters: Count {
       any recused: Count { could_reopen(bylaws, tally, voters, recused) }

@@ -11,8 +11,9 @@ import ../rules/shifts { Shift }
 import ../rules/tally { Status, Tally }
 import ../rules/threshold { Count }
 
-// Every forecast reads in one of these ways. `summary` is for a badge, and `tone` picks its color.
-pub table Reading | standing: Str   | headline: Str             | summary: Str      | tone: Literal {
+// Every forecast reads in one of these ways. `tag` goes beside the headline, `summary` is for a
+// badge, and `tone` picks the color.
+pub table Reading | tag: Str        | headline: Str             | summary: Str      | tone: Literal {
   carries         | "Settled"       | "The motion carries."     | "Carries"         | "carries"
   defeated        | "Settled"       | "The motion fails."       | "Fails"           | "defeated"
   void            | "No valid vote" | "There is no quorum."     | "No quorum"       | "void"
@@ -24,10 +25,10 @@ pub table Reading | standing: Str   | headline: Str             | summary: Str  
 pub fn reading(prospects: Forecast) -> Reading {
   claim (result == :carries) == (prospects.settled() == :carries)
   claim (result == :defeated) == (prospects.settled() == :defeated)
-  claim if result.standing == "Settled" { prospects.settled() is not none }
+  claim if result.tag == "Settled" { prospects.settled() is not none }
 
   // These name the words themselves, so that they cover the table above too.
-  spec words = (result.standing, result.headline, result.summary)
+  spec words = (result.tag, result.headline, result.summary)
   claim match (prospects.can_carry, prospects.can_fail, prospects.can_be_void) {
     (true, false, false) => words == ("Settled", "The motion carries.", "Carries")
     (false, true, false) => words == ("Settled", "The motion fails.", "Fails")
@@ -113,7 +114,7 @@ pub fn remaining_votes(bylaws: Bylaws, tally: Tally) -> Text {
 // Whether one departure would void the vote, or if there's no quorum, what would make one.
 pub fn departure_risk(bylaws: Bylaws, tally: Tally) -> Text {
   spec spare = bylaws.quorum.measure(tally).count - bylaws.quorum.measure(tally).needed
-  spec standing = forecast(bylaws, tally).settled()
+  spec settled = forecast(bylaws, tally).settled()
   spec one_would_void = any who: Status {
     can_leave(tally, who) and not bylaws.has_quorum(without(tally, who))
   }
@@ -122,8 +123,8 @@ pub fn departure_risk(bylaws: Bylaws, tally: Tally) -> Text {
     can_leave(tally, who) and forecast(bylaws, without(tally, who)).can_be_void
   }
 
-  spec one_could_unsettle = standing is not none and any who: Status {
-    can_leave(tally, who) and forecast(bylaws, without(tally, who)).settled() != standing
+  spec one_could_unsettle = settled is not none and any who: Status {
+    can_leave(tally, who) and forecast(bylaws, without(tally, who)).settled() != settled
   }
 
   claim if not bylaws.has_quorum(tally) {
