@@ -76,17 +76,17 @@ SLIPS = [
     ("a refused share becomes a simple majority", "views/requirement_form.stet",
      "problem)\n      @proportion.share", "problem)\n      threshold.more_than_half",
      "views/bylaws_form.tests"),
-    ("a typed count wipes the name of the chair that it changes", "rules/board.stet",
+    ("a typed count wipes the name of the chair that it changes", "rules/board/fitting.stet",
      "  @status = status\n", '  @status = status\n  @name = ""\n', PROVE),
 
     # Each of these would bring back a guessed vote, a hidden latecomer or a stale answer.
-    ("a count changes a chair and leaves no mark", "rules/board.stet",
+    ("a count changes a chair and leaves no mark", "rules/board/fitting.stet",
      "@next_to_change(from)].guess_at(to)", "@next_to_change(from)].status = to", PROVE),
-    ("a count passes over the guesses", "rules/board.stet",
+    ("a count passes over the guesses", "rules/board/fitting.stet",
      "@seats[@next_to_change(from)]", "@seats[@next_in_order(from)]", "rules/board.tests"),
-    ("a guess decides whose name goes", "rules/board.stet",
+    ("a guess decides whose name goes", "rules/board/fitting.stet",
      "trial.next_in_order(from)", "trial.next_to_change(from)", "rules/board.tests"),
-    ("a vote hides a guess about attendance", "rules/board.stet",
+    ("a vote hides a guess about attendance", "rules/board/fitting.stet",
      " and not @is_attendance_guessed()", "", "guesses.tests"),
     ("only a win warns of latecomers", "words/scenarios.stet",
      ".settled() == :void { return none }", ".settled() != :carries { return none }", PROVE),
@@ -113,20 +113,20 @@ SLIPS = [
      "json.encode(state.meeting.vote())", "json.encode(state.meeting)", "one_off.tests"),
 
     # Each of these would let a show of hands, or a smaller board, put a wrong name in the minutes.
-    ("hands: an abstainer becomes a yes", "rules/board.stet",
+    ("hands: an abstainer becomes a yes", "rules/board/voting.stet",
      "if seat.status != :waiting { continue }",
      "if seat.status is not :waiting | :abstain { continue }", PROVE),
-    ("hands: a guess about attendance is confirmed", "rules/board.stet",
+    ("hands: a guess about attendance is confirmed", "rules/board/voting.stet",
      "if seat.guess == :vote or (", "if seat.guess != :withdrawal or (", PROVE),
-    ("hands: a no that a count took back passes for any guess", "rules/board.stet",
+    ("hands: a no that a count took back passes for any guess", "rules/board/fitting.stet",
      "if is_withdrawn { :withdrawal }", "if is_withdrawn { :vote }", "show_of_hands.tests"),
     ("hands: a count that's still in its field comes too late", "views/press.stet",
      "  button.focus()\n", "  if job != :rest { button.focus() }\n", "show_of_hands.tests"),
-    ("shrinking: a named member goes and leaves no mark", "rules/board.stet",
+    ("shrinking: a named member goes and leaves no mark", "rules/board/fitting.stet",
      "has_lost_a_member = true", "has_lost_a_member = false", PROVE),
-    ("shrinking: a vacant chair's name counts as a member", "rules/board.stet",
+    ("shrinking: a vacant chair's name counts as a member", "rules/board/fitting.stet",
      "if gone.may_be_named_member()", "if not gone.name.is_blank()", "rules/board.tests"),
-    ("shrinking: a guessed vacancy passes for a confirmed one", "rules/board.stet",
+    ("shrinking: a guessed vacancy passes for a confirmed one", "rules/board/fitting.stet",
      "(@status != :vacant or @is_guess()) and", "@status != :vacant and", PROVE),
 
     # Each of these would let a pick, a press or a key do something that she didn't mean.
