@@ -38,7 +38,7 @@ SLIPS = [
      ":abstain => Tally { ..tally, yes: tally.yes + tally.no, no: 0,", PROVE),
     ("a recused member's departure isn't listed", "rules/door.stet",
      "if not can_leave(tally, who) {", "if who == :recused or not can_leave(tally, who) {", PROVE),
-    ("the minutes carry a motion without a quorum", "words/minutes.stet",
+    ("the minutes carry a motion without a quorum", "words/paragraph.stet",
      "if not quorum.is_met() {", "if not quorum.is_met() and tally.no > 0 {", PROVE),
     ("a departure's risk to the result is overlooked", "words/verdict.stet",
      "afterward.any(it => it.settled() != called)",

@@ -14,7 +14,7 @@ import ./views/counts_form { CountsForm }
 import ./views/endings_map { EndingsMap }
 import ./views/minutes_list { MinutesList }
 import ./views/names { NamesButton }
-import ./views/record { Record }
+import ./views/paragraph_panel { ParagraphPanel }
 import ./views/toolbar { Toolbar }
 import ./views/what_if { Departures, OtherWordings }
 
@@ -41,7 +41,7 @@ view Page() {
         <section class="panel bylaws"><h2>"Your bylaws"</h2><BylawsForm/></section>
       </div>
       <DimmedIfStale>
-        <div class="what-if"><EndingsMap/><Departures/><OtherWordings/><Record/></div>
+        <div class="what-if"><EndingsMap/><Departures/><OtherWordings/><ParagraphPanel/></div>
       </DimmedIfStale>
       <MinutesList/>
     </main>

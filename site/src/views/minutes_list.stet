@@ -2,7 +2,7 @@ import icons { Icon }
 import ../state
 import ../words/recording
 import ./ask { agrees }
-import ./record
+import ./clipboard
 
 action ask_to_reopen() {
   skip if running
@@ -59,7 +59,7 @@ pub view MinutesList() {
         }
       </ol>
       <div class="row">
-        <button on.click={record.put_on_clipboard(recording.as_text(@motions))}>
+        <button on.click={clipboard.put(recording.as_text(@motions))}>
           <Icon name={icons.copy_icon}/>"Copy the minutes"
         </button>
         <button on.click={ask_to_clear()}><Icon name={icons.trash_2}/>"Clear the minutes"</button>

@@ -3,7 +3,7 @@ must not panic  // This covers the rules that it imports too.
 
 import ../rules/bylaws { Outcome }
 import ../rules/meeting { Meeting, Minutes, Recorded, max_recorded }
-import ./minutes
+import ./paragraph
 import ./names { explain_gaps, write_roll }
 import ./verdict { members }
 
@@ -50,7 +50,7 @@ fn write_up(meeting: Meeting) -> Recorded {
   outcome = closed.bylaws.outcome(closed.board.tally())
   Recorded {
     outcome,
-    paragraph: minutes.write(closed),
+    paragraph: paragraph.write(closed),
     roll: write_roll(closed.board, outcome != :void),
     before: meeting.vote(),
     usual_majority: meeting.usual_majority,

@@ -1,4 +1,4 @@
-// A paragraph for the minutes. It names nobody, since typed counts don't say who voted which way.
+// One motion's paragraph. It names nobody, since typed counts don't say who voted which way.
 must not panic  // This covers the rules that it imports too.
 
 import ../rules/bylaws { Bylaws }
@@ -7,7 +7,7 @@ import ../rules/meeting { Vote }
 import ../rules/tally { Tally }
 import ./verdict { members, reading }
 
-// The words that the minutes must end with, going by the verdict at the top of the page.
+// The words that the paragraph must end with, going by the verdict at the top of the page.
 spec fn last_words(bylaws: Bylaws, tally: Tally) -> [u8] {
   match reading(forecast(bylaws, tally)) {
     :void => "For want of a quorum, the motion was not decided.".bytes
