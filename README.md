@@ -303,7 +303,7 @@ meeting is replaced. So are the questions before recording, reopening and cleari
 record or to take a show of hands, stopping either at a refused edit, and the copied minutes.
 
 `whole_page.tests` opens generated meetings, and compares what the page shows with a slow clerk that
-shares no function with the rules. The clerk writes minutes too, which `words/recording.tests` and
+shares no function with the rules. The clerk writes minutes too, which `words/minutes.tests` and
 `long_meeting.tests` compare with the page's. `slow/plant_slips.py` plants known slips in a copy of
 the project, and fails unless a test or a proof catches each one.
 

@@ -98,15 +98,15 @@ SLIPS = [
     # Each of these would put something false in the minutes, or lose what's in them.
     ("recording: a recusal counts in the next motion", "rules/meeting.stet",
      "  @board.lift_recusals()\n", "", PROVE),
-    ("recording: the usual majority decides a one-off motion", "words/recording.stet",
+    ("recording: the usual majority decides a one-off motion", "words/minutes.stet",
      "  meeting.minutes.push(", "  meeting.set_one_off(false)\n  meeting.minutes.push(", PROVE),
     ("recording: members abstain in a room with no quorum", "rules/meeting.stet",
      "if @bylaws.has_quorum(board.tally()) { board.abstain_the_rest() }",
      "board.abstain_the_rest()", PROVE),
     ("recording: a nameless guess doesn't hold back the voters", "rules/roll.stet",
      "seat => seat.is_guess()", 'seat => seat.is_guess() and seat.name != ""', PROVE),
-    ("recording: the roll is taken before the rest abstain", "words/recording.stet",
-     "write_roll(closed.board,", "write_roll(meeting.board,", "words/recording.tests"),
+    ("recording: the roll is taken before the rest abstain", "words/minutes.stet",
+     "write_roll(closed.board,", "write_roll(meeting.board,", "words/minutes.tests"),
     ("recording: a count that's still in its field misses the question", "views/press.stet",
      "if typing.draft is none { return none }", "if true { return none }", "motions.tests"),
     ("recording: a link carries the minutes", "sharing.stet",

@@ -6,7 +6,7 @@ import ./rules/board { Board, Seat }
 import ./rules/meeting { Meeting }
 import ./rules/tally { Status }
 import ./secretary { copy_minutes, record, reopen, results, saved_meeting }
-import ./words/recording
+import ./words/minutes
 
 with test_tabs
 
@@ -74,7 +74,7 @@ pub fn open_largest(motions: Int) -> BrowserTab {
   var meeting = Meeting { board: Board { seats } }
   for number in 1..=motions {
     meeting.motion = "Item {number}"
-    recording.record(edit meeting)
+    minutes.record(edit meeting)
     meeting.board = Board { seats }
   }
 

@@ -7,7 +7,7 @@ import widgets/dialog
 import widgets/toasts
 import ./rules/meeting { Meeting, Vote }
 import ./state
-import ./words/recording { with_loss }
+import ./words/minutes { with_loss }
 
 pub fn link() -> Text {
   (address, _) = router.url.cut('#')

@@ -3,7 +3,7 @@
 import ../rules/bylaws { MajorityRule, QuorumRule }
 import ../rules/meeting { Meeting }
 import ../rules/threshold { Proportion, Requirement }
-import ../words/recording
+import ../words/minutes
 
 // The fractions to go back to from fixed numbers. They belong to this meeting, but aren't saved.
 pub data SetAside {
@@ -39,7 +39,7 @@ pub fn Session.set_one_off(edit self, is_one_off: Bool) {
 }
 
 pub fn Session.record(edit self) {
-  recording.record(edit @meeting)
+  minutes.record(edit @meeting)
   @set_aside.before_recording = Frozen.of(@set_aside)
   @set_aside.one_off = Proportion {}
 }

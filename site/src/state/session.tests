@@ -33,7 +33,7 @@ test "a motion that this tab didn't record is reopened with nothing set aside" {
   session.clear_minutes()
   expect session.set_aside.quorum == quorum_of(1)
 
-  recording.record(edit session.meeting)
+  minutes.record(edit session.meeting)
   session.reopen()
   expect session.set_aside == SetAside {}
 }

@@ -1,6 +1,6 @@
 import icons { Icon }
 import ../state
-import ../words/recording
+import ../words/minutes
 import ./ask { agrees }
 import ./clipboard
 
@@ -23,7 +23,7 @@ action ask_to_clear() {
 
   is_wanted = await agrees(
     "Clear the minutes?",
-    "{recording.count_motions(state.meeting.minutes)} would go. Everything else stays as it is.",
+    "{minutes.count_motions(state.meeting.minutes)} would go. Everything else stays as it is.",
     "Clear them",
     "Keep them",
   )
@@ -46,7 +46,7 @@ pub view MinutesList() {
           <li class="tone-{motion.outcome.name}">
             <header>
               <h3>"Motion {index + 1}"</h3>
-              <span class="tag">{recording.result_label(motion.outcome)}</span>
+              <span class="tag">{minutes.result_label(motion.outcome)}</span>
               if index == @motions.size - 1 {
                 <button class="small" on.click={ask_to_reopen()}>
                   <Icon name={icons.rotate_ccw}/>"Reopen"
@@ -59,7 +59,7 @@ pub view MinutesList() {
         }
       </ol>
       <div class="row">
-        <button on.click={clipboard.put(recording.as_text(@motions))}>
+        <button on.click={clipboard.put(minutes.as_text(@motions))}>
           <Icon name={icons.copy_icon}/>"Copy the minutes"
         </button>
         <button on.click={ask_to_clear()}><Icon name={icons.trash_2}/>"Clear the minutes"</button>

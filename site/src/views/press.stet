@@ -7,7 +7,7 @@ import widgets/toasts
 import ../rules/meeting { max_recorded }
 import ../state
 import ../state/typing
-import ../words/recording
+import ../words/minutes
 import ../words/verdict
 
 // A job's name is also the id of its button.
@@ -93,7 +93,7 @@ fn ask_to_record() {
   asked_about = copy state.meeting
   is_wanted = await dialog.confirm(
     "Record this motion?",
-    detail: recording.preview(asked_about),
+    detail: minutes.preview(asked_about),
     accept: "Record it",
     decline: "Not yet",
   )

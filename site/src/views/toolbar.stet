@@ -5,7 +5,7 @@ import ../examples
 import ../rules/meeting { Meeting }
 import ../state
 import ../state/history
-import ../words/recording { with_loss }
+import ../words/minutes { with_loss }
 import ./ask { agrees }
 
 action open(other: Meeting) {

@@ -1,4 +1,4 @@
-// Putting a motion on the record, and the minutes that follow.
+// The minutes: putting a motion in them, and writing them out.
 must not panic  // This covers the rules that it imports too.
 
 import ../rules/bylaws { Outcome }
