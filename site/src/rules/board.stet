@@ -52,3 +52,13 @@ pub fn Board.tally(self) -> Tally {
     vacant: @number(:vacant),
   }
 }
+
+// Counting the seats one by one gives the same as adding up each status.
+pub proof fn count_by_status(seats: [Seat], is_counted: fn(Status) -> Bool) {
+  claim seats.count(seat => is_counted(seat.status))
+    == Status.all.sum(status => if is_counted(status) {
+      seats.count(seat => seat.status == status)
+    } else {
+      0
+    })
+}

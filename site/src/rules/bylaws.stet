@@ -1,5 +1,6 @@
 // What a board's bylaws count toward a quorum and a majority, and how they decide a finished vote.
 import json { Json }
+import ./board { Board, count_by_status }
 import ./tally { Status, Tally }
 import ./threshold { Count, Requirement }
 
@@ -148,4 +149,21 @@ pub fn Bylaws.outcome(self, tally: Tally) -> Outcome {
 pub proof fn more_than_half_outvotes_the_noes(bylaws: Bylaws, tally: Tally) {
   require bylaws.majority.requirement.share is some(share) and not share.is_met(1, 2)
   claim if bylaws.outcome(tally) == :carries { tally.yes > tally.no }
+}
+
+// The rings go seat by seat and the figures go by the tally, yet they count the same people.
+pub proof fn the_rings_match_the_figures(board: Board, bylaws: Bylaws) {
+  spec quorum = bylaws.quorum.measure(board.tally())
+  spec majority = bylaws.majority.measure(board.tally())
+  claim quorum.count == board.seats.count(seat => bylaws.quorum.role(seat.status) == :counted)
+  claim quorum.denominator
+    == board.seats.count(seat => bylaws.quorum.role(seat.status) != :left_out)
+  claim majority.count == board.seats.count(seat => bylaws.majority.role(seat.status) == :counted)
+  claim majority.denominator
+    == board.seats.count(seat => bylaws.majority.role(seat.status) != :left_out)
+
+  count_by_status(board.seats, status => bylaws.quorum.role(status) == :counted)
+  count_by_status(board.seats, status => bylaws.quorum.role(status) != :left_out)
+  count_by_status(board.seats, status => bylaws.majority.role(status) == :counted)
+  count_by_status(board.seats, status => bylaws.majority.role(status) != :left_out)
 }

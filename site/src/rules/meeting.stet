@@ -1,7 +1,6 @@
 import json { Json }
 import ./board { Board, Seat }
 import ./bylaws { Bylaws, MajorityRule, Outcome }
-import ./tally { Status }
 
 // One motion, under the bylaws in force for it. This is all that a link holds.
 pub data Vote is Json { motion: Text = "", board: Board, bylaws: Bylaws = Bylaws {} }
@@ -43,7 +42,9 @@ pub const max_recorded = 50
 // Each step of Undo has its own list, but they all share the motions in it.
 pub type Minutes = List<Frozen<Recorded>> where it.size <= max_recorded
 
-// Everything that the secretary has entered.
+// Everything that the secretary has entered. It repeats the fields of Vote, rather than holding
+// one, because saves have those at their top level. So a save from before the minutes still reads
+// as a Meeting, and an older link, which held a whole Meeting, still reads as a Vote.
 pub data Meeting is Json {
   motion: Text = "",
   board: Board,
@@ -119,30 +120,4 @@ pub fn Meeting.reopen(edit self) {
     usual_majority: last.usual_majority,
     minutes: @minutes,
   }
-}
-
-// The rings go seat by seat and the figures go by the tally, yet they count the same people.
-pub proof fn the_rings_match_the_figures(board: Board, bylaws: Bylaws) {
-  spec quorum = bylaws.quorum.measure(board.tally())
-  spec majority = bylaws.majority.measure(board.tally())
-  claim quorum.count == board.seats.count(seat => bylaws.quorum.role(seat.status) == :counted)
-  claim quorum.denominator
-    == board.seats.count(seat => bylaws.quorum.role(seat.status) != :left_out)
-  claim majority.count == board.seats.count(seat => bylaws.majority.role(seat.status) == :counted)
-  claim majority.denominator
-    == board.seats.count(seat => bylaws.majority.role(seat.status) != :left_out)
-
-  count_by_status(board.seats, status => bylaws.quorum.role(status) == :counted)
-  count_by_status(board.seats, status => bylaws.quorum.role(status) != :left_out)
-  count_by_status(board.seats, status => bylaws.majority.role(status) == :counted)
-  count_by_status(board.seats, status => bylaws.majority.role(status) != :left_out)
-}
-
-pub proof fn count_by_status(seats: [Seat], is_counted: fn(Status) -> Bool) {
-  claim seats.count(seat => is_counted(seat.status))
-    == Status.all.sum(status => if is_counted(status) {
-      seats.count(seat => seat.status == status)
-    } else {
-      0
-    })
 }

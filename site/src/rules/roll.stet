@@ -1,6 +1,5 @@
 // Whom the minutes may name, and under which headings.
-import ./board { Board, Seat }
-import ./meeting { count_by_status }
+import ./board { Board, Seat, count_by_status }
 import ./tally { Status, Tally }
 
 pub table Group | label: Str   | is_vote: Bool {

@@ -4,6 +4,7 @@ import ../rules/door { one_departure_voids }
 import ../rules/forecast { forecast }
 import ../state
 import ../state/typing
+import ../words/count_warnings
 import ../words/scenarios
 import ../words/verdict
 
@@ -43,10 +44,10 @@ view Verdict() {
 view NoVerdict(mismatch: Mismatch) {
   <div class="answer tone-mismatch" class.pending={@is_pending}>
     <header>
-      <h2>{verdict.mismatch_headline}</h2>
+      <h2>{count_warnings.mismatch_headline}</h2>
       if @is_pending { <span class="tag">{not_entered}</span> }
     </header>
-    <p>{verdict.explain_mismatch(mismatch)}</p>
+    <p>{count_warnings.explain_mismatch(mismatch)}</p>
     <button on.click={typing.discard()}>"Go back to the last ones that did"</button>
   </div>
 }
@@ -58,7 +59,9 @@ pub view Ticker() {
   if @is_pending {
     <p class="ticker pending" aria-hidden="true">{not_entered}</p>
   } else if state.mismatch is some(mismatch) {
-    <p class="ticker tone-mismatch" aria-hidden="true">{verdict.explain_mismatch(mismatch)}</p>
+    <p class="ticker tone-mismatch" aria-hidden="true">
+      {count_warnings.explain_mismatch(mismatch)}
+    </p>
   } else {
     <p class="ticker tone-{@reading.tone}" aria-hidden="true">
       <span>"{@reading.headline} "</span>

@@ -2,7 +2,7 @@
 import ../rules/bylaws { Outcome }
 import ../rules/forecast { Ending, endings }
 import ../state
-import ../words/verdict { members }
+import ../words/nouns { members }
 
 // With more members waiting than this, a cell has no room for its score.
 const max_waiting_with_scores = 6

@@ -4,7 +4,7 @@ import widgets/menus
 import ../rules/board { Seat }
 import ../state
 import ../undo_keys
-import ../words/verdict
+import ../words/count_warnings
 import ./chair { StatusItems, status_label }
 
 pub view NamesButton() {
@@ -24,7 +24,7 @@ pub view NamesButton() {
         </p>
         if state.mismatch is some(mismatch) {
           <p class="alert warning" role="alert">
-            "No state can be picked while the counts don’t add up. {verdict.explain_mismatch(mismatch)}"
+            "No state can be picked while the counts don’t add up. {count_warnings.explain_mismatch(mismatch)}"
           </p>
         }
         <div class="names">

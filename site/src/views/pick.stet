@@ -2,7 +2,7 @@ import widgets/toasts
 import ../rules/shifts { Shift, shifts_to_check }
 import ../rules/tally { Status }
 import ../state
-import ../words/verdict
+import ../words/count_warnings
 
 var warned_of = List<Shift>()
 
@@ -20,7 +20,7 @@ action warn(shifts: List<Shift>) {
 
   @warned_of = shifts
   _ = await toasts.show_with_button(
-    verdict.ask_to_check(shifts),
+    count_warnings.ask_to_check(shifts),
     "OK",
     kind: :warning,
     duration: 20s,

@@ -7,8 +7,8 @@ import widgets/toasts
 import ../rules/meeting { max_recorded }
 import ../state
 import ../state/typing
+import ../words/count_warnings
 import ../words/minutes
-import ../words/verdict
 
 // A job's name is also the id of its button.
 table Job | refusal: Str {
@@ -82,7 +82,7 @@ fn obstacle(job: Job) -> Text? {
   }
 
   if state.mismatch is some(mismatch) {
-    return "{verdict.mismatch_headline} {verdict.explain_mismatch(mismatch)}"
+    return "{count_warnings.mismatch_headline} {count_warnings.explain_mismatch(mismatch)}"
   }
 
   if job == :rest and state.tally.waiting == 0 { return "Nobody is yet to vote." }

@@ -3,9 +3,9 @@ must not panic  // This covers the rules that it imports too.
 
 import ../rules/bylaws { Outcome }
 import ../rules/meeting { Meeting, Minutes, Recorded, max_recorded }
-import ./paragraph
 import ./names { explain_gaps, write_roll }
-import ./verdict { members }
+import ./nouns { members }
+import ./paragraph
 
 pub table result_label(outcome: Outcome) -> Str {
   :carries  => "Carried"

@@ -5,7 +5,8 @@ import ../rules/bylaws { Bylaws }
 import ../rules/forecast { forecast, nothing_carries_without_a_quorum }
 import ../rules/meeting { Vote }
 import ../rules/tally { Tally }
-import ./verdict { members, reading }
+import ./nouns { members }
+import ./verdict { reading }
 
 // The words that the paragraph must end with, going by the verdict at the top of the page.
 spec fn last_words(bylaws: Bylaws, tally: Tally) -> [u8] {

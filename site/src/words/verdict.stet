@@ -2,14 +2,13 @@
 must not panic  // This covers the rules that it imports too.
 
 import ../rules/bylaws { Bylaws }
-import ../rules/counts { Mismatch }
 import ../rules/door { can_leave, departures, has_quorum_if_all_come, one_departure_voids, without }
 import ../rules/forecast {
   Forecast, abstentions_to_void, forecast, no_ending_is_missed, no_to_block, yes_to_carry,
 }
-import ../rules/shifts { Shift }
 import ../rules/tally { Status, Tally }
 import ../rules/threshold { Count }
+import ./nouns { members }
 
 // Every forecast reads in one of these ways. `tag` goes beside the headline, `summary` is for a
 // badge, and `tone` picks the color.
@@ -63,8 +62,6 @@ pub proof fn no_ending_belies_the_headline(bylaws: Bylaws, tally: Tally, yes: Co
 
   no_ending_is_missed(bylaws, tally, yes, no)
 }
-
-pub fn members(count: Int) -> Text { count.with_noun("member", "members") }
 
 // Where the vote stands now.
 pub fn position(bylaws: Bylaws, tally: Tally) -> Text {
@@ -176,31 +173,4 @@ pub fn departure_risk(bylaws: Bylaws, tally: Tally) -> Text {
   }
 
   "One departure wouldn’t void it. The quorum has {quorum.count - quorum.needed} to spare."
-}
-
-pub const mismatch_headline = "These numbers don’t add up."
-
-pub fn explain_mismatch(mismatch: Mismatch) -> Text {
-  match mismatch {
-    :no_seats => "A board needs at least one seat."
-    :too_many_vacancies(vacancies, seats) =>
-      "There are more vacancies ({vacancies}) than seats ({seats})."
-    :too_many_present(present, in_office) =>
-      "More members are present ({present}) than are in office ({in_office})."
-    :too_many_recused(recused, present) =>
-      "More are recused in the room ({recused}) than are present ({present})."
-    :too_many_recused_away(recused, away) =>
-      "More are recused and absent ({recused}) than are out of the room ({away})."
-    :too_many_votes(votes, voters) =>
-      "There are more votes and abstentions ({votes}) than members present who may vote ({voters})."
-  }
-}
-
-pub fn ask_to_check(shifts: [Shift]) -> Text {
-  changes = shifts.map(it => "{it.field.label} went from {it.before} to {it.after}.").join(" ")
-  if shifts.size == 1 {
-    "{changes} That count rested on a guess, so please check it."
-  } else {
-    "{changes} Those counts rested on a guess, so please check them."
-  }
 }
