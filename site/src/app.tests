@@ -1,6 +1,6 @@
 import test_tabs { css, open_tab }
 import ./rules/counts { Counts }
-import ./secretary { enter, enter_counts, headline, mark, reasons, shown_counts }
+import ./secretary { enter, enter_counts, headline, pick, reasons, shown_counts }
 
 with test_tabs
 
@@ -155,7 +155,7 @@ test "clearing the votes keeps the attendance that was just typed, even if it di
 
 test "clearing the votes leaves each member's absence or recusal where it was" {
   tab = open_tab("/")
-  mark(tab, "Bao: Yes", "Absent")
+  pick(tab, "Bao: Yes", "Absent")
   tab.click("Clear votes")
   expect shown_counts(tab) == "13 1 9 1 0 0 0 0"
   for chair in ["Amara: Yet to vote", "Bao: Absent", "Esi: Yet to vote", "Jonas: Recused"] {

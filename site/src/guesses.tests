@@ -1,7 +1,7 @@
 import test_tabs { css, open_tab }
 import ./examples
 import ./rules/counts { Field }
-import ./secretary { copy_minutes, enter, mark, marked, question, record, saved_meeting, score }
+import ./secretary { copy_minutes, enter, marked, pick, question, record, saved_meeting, score }
 
 with test_tabs
 
@@ -9,7 +9,7 @@ test "a typed vote is marked as a guess, and is taken back before one that she r
   tab = open_tab("/")
   enter(tab, "Yes", "5")
   expect marked(tab) == ["Greta: Yes (a guess)"]
-  mark(tab, "Imani: Yet to vote", "Yes")
+  pick(tab, "Imani: Yet to vote", "Yes")
   expect score(tab) == "6–2, 1 yet to vote"
 
   enter(tab, "Yes", "5")
@@ -20,7 +20,7 @@ test "a typed vote is marked as a guess, and is taken back before one that she r
 test "correcting a count doesn't cost a member the vote that was recorded at her chair" {
   tab = open_tab("/")
   tab.click("Yes: one more")
-  mark(tab, "Imani: Yet to vote", "Yes")
+  pick(tab, "Imani: Yet to vote", "Yes")
   tab.click("Yes: one fewer")
   expect tab.is_visible("Imani: Yes")
 }
@@ -35,7 +35,7 @@ test "a mark is saved and linked, goes when the same state is picked, and comes 
   expect marked(open_tab("/#{fragment}", browser: "other")) == ["Greta: Yes (a guess)"]
 
   if each(false, true) {
-    mark(tab, "Greta: Yes (a guess)", "Yes")
+    pick(tab, "Greta: Yes (a guess)", "Yes")
   } else {
     tab.click("Greta: Yes (a guess)")
     tab.press("y")
@@ -85,7 +85,7 @@ test "a step of any count marks just the named chairs that it changes, here and 
 
 test "when lowering Seats removes a named member, everyone is marked and there's no roll" {
   tab = open_tab("/")
-  mark(tab, "Seat 13: Vacant", "Absent")
+  pick(tab, "Seat 13: Vacant", "Absent")
   enter(tab, "Seats", "12")
   with_luis = saved_meeting(tab)
   expect with_luis.board.seats == examples.close_vote.board.seats[..12] and marked(tab).is_empty()
@@ -124,7 +124,7 @@ test "when a named chair that was vacant by a guess goes, everyone is marked and
 test "a vacancy that she confirmed marks nobody when its chair goes" {
   tab = open_tab("/")
   enter(tab, "Vacancies", "2")
-  mark(tab, "Seat 12: Vacant (a guess)", "Vacant")
+  pick(tab, "Seat 12: Vacant (a guess)", "Vacant")
   enter(tab, "Seats", "11")
   enter(tab, "Vacancies", "0")
   expect marked(tab).is_empty()

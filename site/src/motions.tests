@@ -1,11 +1,11 @@
 // A meeting of several motions.
 import test_tabs { BrowserTab, css, open_tab, role, wait }
 import ./examples
+import ./rules/meeting { Meeting }
 import ./secretary {
-  call_roll, copy_link, copy_minutes, enter, link_to, mark, press, question, record, reopen,
+  call_roll, copy_link, copy_minutes, enter, link_to, pick, press, question, record, reopen,
   results, saved_meeting, score, shown_counts,
 }
-import ./rules/meeting { Meeting }
 
 with test_tabs
 
@@ -28,9 +28,9 @@ const second = "2. Motion: “Add term limits”. Present: 10 of the 12 members 
 
 fn after_one_motion() -> BrowserTab {
   tab = open_tab("/")
-  mark(tab, "Greta: Yet to vote", "Yes")
-  mark(tab, "Hiro: Yet to vote", "Yes")
-  mark(tab, "Imani: Yet to vote", "Abstained")
+  pick(tab, "Greta: Yet to vote", "Yes")
+  pick(tab, "Hiro: Yet to vote", "Yes")
+  pick(tab, "Imani: Yet to vote", "Abstained")
   record(tab)
   tab
 }
@@ -77,7 +77,7 @@ test "later names and absences leave the earlier motions as they were" {
   tab.type("Seat 1", "Ada")
   tab.type("Seat 6", "")
   tab.click("Done")
-  for name in ["Bao", "Carmen", "Dmitri", "Esi"] { mark(tab, "{name}: Yet to vote", "Absent") }
+  for name in ["Bao", "Carmen", "Dmitri", "Esi"] { pick(tab, "{name}: Yet to vote", "Absent") }
   tab.click("Record this motion")
   expect question(tab)
     == "There would be no quorum, so the motion would not be decided. Nobody would become an abstainer."
@@ -231,7 +231,7 @@ test "clearing the minutes asks, removes nothing else, and is one step of Undo" 
   tab = after_two_motions()
   tab.type("Motion", "Adjourn")
   tab.click(box)
-  mark(tab, "Bao: Yet to vote", "Recused")
+  pick(tab, "Bao: Yet to vote", "Recused")
   before = saved_meeting(tab)
   tab.click("Clear the minutes")
   expect question(tab).starts_with("2 recorded motions would go.")

@@ -6,7 +6,7 @@ import ./rules/meeting { Meeting }
 import ./rules/samples { Few }
 import ./rules/tally { Status }
 import ./secretary {
-  call_roll, enter, headline, mark, marked, menu_of, messages, open_meeting, saved_meeting, score,
+  call_roll, enter, headline, marked, menu_of, messages, open_meeting, pick, saved_meeting, score,
   shown_counts,
 }
 
@@ -82,20 +82,20 @@ test "saying who cast a typed vote adds a vote, and the page asks her to check t
   tab = open_tab("/")
   tab.click("New")
   enter(tab, "Yes", "3")
-  mark(tab, "Seat 6: Yet to vote", "Yes")
+  pick(tab, "Seat 6: Yet to vote", "Yes")
   expect tab.value(role(:field, "Yes")) == "4"
   expect messages(tab).has("Yes went from 3 to 4. {check_it}")
 
   enter(tab, "Yes", "3")
   expect tab.is_visible("Seat 6: Yes") and headline(tab).ends_with("Not settled")
-  mark(tab, "Seat 7: Yet to vote", "No")
+  pick(tab, "Seat 7: Yet to vote", "No")
   expect score(tab) == "3–1, 3 yet to vote" and not tab.has_text(css(".page"), "went from")
 }
 
 test "under Names too, she's told of just the counts that rested on a guess" {
   tab = open_tab("/")
   enter(tab, "Present", "11")
-  mark(tab, "Hiro: Yet to vote", "Yes")
+  pick(tab, "Hiro: Yet to vote", "Yes")
   expect marked(tab) == ["Luis: Yet to vote (a guess)"] and messages(tab).is_empty()
 
   tab.click("Names")
@@ -162,8 +162,8 @@ test "a pick changes one chair, and names each count that it changes and that re
 test "a warning outlasts other picks, and gives way to the next one or to Undo" {
   tab = open_tab("/")
   enter(tab, "Yes", "5")
-  mark(tab, "Hiro: Yet to vote", "Yes")
-  mark(tab, "Esi: No", "Abstained")
+  pick(tab, "Hiro: Yet to vote", "Yes")
+  pick(tab, "Esi: No", "Abstained")
   wait(10s)
   expect messages(tab) == ["Yes went from 5 to 6. {check_it}"]
 

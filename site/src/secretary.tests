@@ -2,8 +2,8 @@
 import codec
 import json
 import test_tabs { BrowserTab, css, open_blank_tab, open_tab, role }
-import ./rules/counts { Counts, Field }
 import ./examples
+import ./rules/counts { Counts, Field }
 import ./rules/meeting { Meeting }
 
 pub fn link_to(meeting: Meeting) -> Text { "/#{codec.base64_url(json.encode(meeting))}" }
@@ -64,7 +64,7 @@ pub fn rows(tab: BrowserTab, panel: Str) -> List<Text> {
 }
 
 // Picks from the menu of the chair with this label, such as "Greta: Yet to vote".
-pub fn mark(tab: BrowserTab, chair: Str, status: Str) {
+pub fn pick(tab: BrowserTab, chair: Str, status: Str) {
   tab.click(chair)
   tab.click(css("[role=menuitemradio] span", text: status))
 }

@@ -3,7 +3,7 @@ import test_tabs { css, open_blank_tab, open_tab, role, wait }
 import ./examples
 import ./rules/meeting { Meeting }
 import ./secretary {
-  copy_minutes, enter, headline, link_to, mark, marked, open_meeting, press, question, reasons,
+  copy_minutes, enter, headline, link_to, marked, open_meeting, pick, press, question, reasons,
   record, results, saved_meeting, score, shown_counts,
 }
 
@@ -37,10 +37,10 @@ test "a show of hands is saved and named in the minutes, and any chair can be ch
   expect copy_minutes(tab) == first
 
   tab.type("Motion", "Approve the accounts")
-  mark(tab, "Esi: Yet to vote", "No")
+  pick(tab, "Esi: Yet to vote", "No")
   tab.click(rest)
   expect score(tab) == "9–1, yes to no"
-  mark(tab, "Bao: Yes", "Abstained")
+  pick(tab, "Bao: Yes", "Abstained")
   record(tab)
   expect copy_minutes(tab) == "{first}\n\n{second}"
 }
@@ -137,7 +137,7 @@ test "a show of hands doesn't confirm who's in the room, or whom a count chose" 
 
 test "an abstention that a count took back keeps the voters out of that motion's roll, and no other" {
   tab = open_tab("/")
-  mark(tab, "Greta: Yet to vote", "Abstained")
+  pick(tab, "Greta: Yet to vote", "Abstained")
   enter(tab, "Abstained", "0")
   tab.click(rest)
   expect score(tab) == "7–2, yes to no" and marked(tab) == ["Greta: Yes (a guess)"]
@@ -157,7 +157,7 @@ test "once a count has taken back every no, a show of hands leaves nobody in dou
 
 test "a press keeps the no that another tab has just recorded" {
   (tab, other) = (open_tab("/"), open_tab("/"))
-  mark(other, "Hiro: Yet to vote", "No")
+  pick(other, "Hiro: Yet to vote", "No")
   wait(1s)
   tab.click(rest)
   wait(1s)

@@ -1,5 +1,5 @@
 import test_tabs { BrowserTab, css, open_tab }
-import ../secretary { headline, mark, ring, shown_counts }
+import ../secretary { headline, pick, ring, shown_counts }
 
 with test_tabs
 
@@ -42,7 +42,7 @@ test "the gauges draw their figures, and show the working" {
 
 test "a vote is recorded at its own chair, and the counts follow" {
   tab = open_tab("/")
-  mark(tab, "Hiro: Yet to vote", "Abstained")
+  pick(tab, "Hiro: Yet to vote", "Abstained")
   expect ring(tab, "majority") == "####ooo.o...."
   expect shown_counts(tab) == "13 1 10 1 0 4 2 1"
 

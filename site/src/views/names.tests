@@ -1,7 +1,7 @@
 import test_tabs { open_tab }
 import ../rules/tally { Status }
 import ../secretary {
-  call_roll, copy_minutes, enter, mark, marked, menu_of, record, saved_meeting, score, shown_counts,
+  call_roll, copy_minutes, enter, marked, menu_of, pick, record, saved_meeting, score, shown_counts,
 }
 
 with test_tabs
@@ -12,7 +12,7 @@ test "a state that's picked under Names has the same effect as at the chair" {
   for tab in [at_chair, under_names] { enter(tab, "Yes", "5") }
   guessed = saved_meeting(under_names)
 
-  mark(at_chair, "Greta: Yes (a guess)", status.label)
+  pick(at_chair, "Greta: Yes (a guess)", status.label)
   under_names.click("Names")
   call_roll(under_names, 7, status.label)
   expect under_names.is_visible("State of seat 7: {status.label}")

@@ -1,5 +1,5 @@
 import test_tabs { BrowserTab, css, open_tab, role }
-import ../secretary { enter, link_to, mark, question, record, saved_meeting, shown_counts }
+import ../secretary { enter, link_to, pick, question, record, saved_meeting, shown_counts }
 
 with test_tabs
 
@@ -14,7 +14,7 @@ fn do_work(tab: BrowserTab, work: Work) {
       tab.type("Seat 2", "Zoë")
       tab.click("Done")
     }
-    :vote => mark(tab, "Hiro: Yet to vote", "No")
+    :vote => pick(tab, "Hiro: Yet to vote", "No")
     :bylaw => tab.click("Quorum: 2/3")
     :unfinished_count => enter(tab, "Seats", "9")
     :one_off => tab.click("For this motion only")

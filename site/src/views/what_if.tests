@@ -1,6 +1,6 @@
 import test_tabs { css, open_tab }
 import ../rules/counts { Counts }
-import ../secretary { enter_counts, headline, mark, rows }
+import ../secretary { enter_counts, headline, pick, rows }
 
 with test_tabs
 
@@ -18,7 +18,7 @@ test "each kind of departure has a row, and the page agrees when it happens" {
   expect tab.texts(css(".departures .tone-open")) == ["Still open"]
   expect tab.count(css(".departures .tone-carries")) == 3
 
-  mark(tab, "Amara: Yes", "Absent")
+  pick(tab, "Amara: Yes", "Absent")
   expect headline(tab) == "It could go either way. Not settled"
 }
 
