@@ -1,7 +1,9 @@
 import test_tabs { css, open_tab }
 import ./examples
 import ./rules/counts { Field }
-import ./secretary { copy_minutes, enter, marked, pick, question, record, saved_meeting, score }
+import ./secretary {
+  copy_link, copy_minutes, enter, marked, pick, question, record, saved_meeting, score,
+}
 
 with test_tabs
 
@@ -30,9 +32,7 @@ test "a mark is saved and linked, goes when the same state is picked, and comes 
   enter(tab, "Yes", "5")
   tab.reload()
   expect marked(tab) == ["Greta: Yes (a guess)"]
-  tab.click("Copy a link to this vote")
-  (_, some(fragment)) = (tab.copied() else "").cut('#') else panic("no link was copied")
-  expect marked(open_tab("/#{fragment}", browser: "other")) == ["Greta: Yes (a guess)"]
+  expect marked(open_tab(copy_link(tab), browser: "other")) == ["Greta: Yes (a guess)"]
 
   if each(false, true) {
     pick(tab, "Greta: Yes (a guess)", "Yes")

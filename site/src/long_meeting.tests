@@ -5,7 +5,7 @@ import ./clerk
 import ./rules/board { Board, Seat }
 import ./rules/meeting { Meeting }
 import ./rules/tally { Status }
-import ./secretary { copy_minutes, record, reopen, results, saved_meeting }
+import ./secretary { copy_minutes, open_saved, record, reopen, results, saved_meeting }
 import ./words/minutes
 
 with test_tabs
@@ -78,10 +78,7 @@ pub fn open_largest(motions: Int) -> BrowserTab {
     meeting.board = Board { seats }
   }
 
-  tab = open_tab("/")
-  tab.store(:unsent, "meeting", json.encode(meeting))
-  tab.reload()
-  tab
+  open_saved(meeting)
 }
 
 test "the fiftieth motion is recorded, and the next is refused until there's room" {

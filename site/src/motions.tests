@@ -3,16 +3,13 @@ import test_tabs { BrowserTab, css, open_tab, role, wait }
 import ./examples
 import ./rules/meeting { Meeting }
 import ./secretary {
-  call_roll, copy_link, copy_minutes, enter, link_to, pick, press, question, record, reopen,
-  results, saved_meeting, score, shown_counts,
+  attendance, call_roll, copy_link, copy_minutes, enter, link_to, marked, pick, press, question,
+  record, reopen, results, saved_meeting, score, shown_counts,
 }
 
 with test_tabs
 
 const box = "For this motion only"
-
-const attendance = "Present: Amara, Bao, Carmen, Dmitri, Esi, Farid, Greta, Hiro, Imani, Jonas. "
-  + "Absent: Kavya, Luis."
 
 const first = "1. Motion: “Relicense the compiler under Apache 2.0”. "
   + "Present: 10 of the 12 members in office. Recused: 1, with 1 in the room. "
@@ -55,8 +52,6 @@ fn majority(tab: BrowserTab) -> Text {
   "{comparison} {tab.value("Majority: fraction")} {tab.value("Majority: share of")}"
 }
 
-fn marks(tab: BrowserTab) -> Int { tab.count(css(".place .guess")) }
-
 test "a recorded motion names everyone, and the next starts afresh" {
   tab = after_one_motion()
   expect tab.value("Motion") == "" and score(tab) == "0–0, 10 yet to vote"
@@ -67,7 +62,8 @@ test "a recorded motion names everyone, and the next starts afresh" {
 
 test "a majority for one motion decides it, and then gives way to the usual one" {
   tab = after_two_motions()
-  expect majority(tab) == "more than 1/2 cast" and not tab.is_checked(box) and marks(tab) == 0
+  expect majority(tab) == "more than 1/2 cast" and not tab.is_checked(box)
+  expect marked(tab).is_empty()
   expect copy_minutes(tab) == "{first}\n\n{second}"
 }
 
@@ -178,7 +174,7 @@ test "a reopened motion comes back with its votes, its marks and its own majorit
   tab.reload()
   reopen(tab)
   expect results(tab) == ["Carried"] and tab.value("Motion") == "Add term limits"
-  expect score(tab) == "7–3, yes to no" and marks(tab) == 10
+  expect score(tab) == "7–3, yes to no" and marked(tab).size == 10
   expect majority(tab) == "at least 2/3 in_office" and tab.is_checked(box)
 
   enter(tab, "No", "2")

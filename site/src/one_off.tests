@@ -6,7 +6,7 @@ import ./examples
 import ./rules/bylaws { MajorityRule }
 import ./rules/meeting { Meeting }
 import ./rules/threshold { Requirement, Threshold }
-import ./secretary { copy_link, enter, link_to, record, reopen, results, saved_meeting }
+import ./secretary { Bylaw, copy_link, enter, link_to, record, reopen, results, saved_meeting }
 
 with test_tabs
 
@@ -89,13 +89,13 @@ test "a link holds the majority in force, and neither the box nor what it rememb
 }
 
 // A threshold as its form shows it, such as "at least 2/3, minimum 5".
-fn shown(tab: BrowserTab, subject: Str, minimum: Str) -> Text {
+fn shown(tab: BrowserTab, subject: Str, bylaw: Bylaw) -> Text {
   kind = tab.texts(css("[aria-label='{subject}: kind of threshold'] [aria-pressed=true]"))[0]
-  "{kind} {tab.value("{subject}: fraction")}, minimum {tab.value(minimum)}"
+  "{kind} {tab.value(bylaw.fraction)}, minimum {tab.value(bylaw.minimum)}"
 }
 
-fn shown_quorum(tab: BrowserTab) -> Text { shown(tab, "Quorum", "Minimum attendance") }
-fn shown_majority(tab: BrowserTab) -> Text { shown(tab, "Majority", "Minimum yes votes") }
+fn shown_quorum(tab: BrowserTab) -> Text { shown(tab, "Quorum", :quorum) }
+fn shown_majority(tab: BrowserTab) -> Text { shown(tab, "Majority", :majority) }
 
 test "the fractions that are set aside follow recording, Reopen, Undo and Redo" {
   tab = open_tab("/")

@@ -1,10 +1,9 @@
 // A press that finds an edit still in its field, and refuses it.
 import test_tabs { BrowserTab, css, open_tab, role, wait }
 import ./examples
-import ./rules/counts { Field }
 import ./secretary {
-  copy_minutes, enter, messages, open_in_chromium, press, question, record, saved_meeting, score,
-  shown_counts,
+  copy_minutes, enter, field_labels, messages, open_in_chromium, press, question, record,
+  saved_meeting, score, shown_counts,
 }
 
 with test_tabs
@@ -56,17 +55,6 @@ table Button | label: Str           | refusal: Str {
   rest       | "The rest vote yes"  | "No votes were added. "
 }
 
-// Every field of the counts and the bylaws.
-fn fields(is_fixed: Bool) -> List<Text> {
-  bylaws: List<Text> = if is_fixed {
-    ["Members needed", "Yes votes needed"]
-  } else {
-    ["Quorum: fraction", "Minimum attendance", "Majority: fraction", "Minimum yes votes"]
-  }
-
-  Field.all.map(field => "{field.label}") + bylaws
-}
-
 // Each is refused by some fields and taken by others, or is refused by all.
 table Typed  | text: Str {
   nothing    | ""
@@ -105,7 +93,7 @@ test "a press stops at any edit that Enter would refuse, and otherwise does what
 ) {
   set_time_limit(120s)
   (tab, twin) = (open_with_history("tab", is_fixed), open_with_history("twin", is_fixed))
-  labels = fields(is_fixed)
+  labels = field_labels(is_fixed)
   expect tab.count(css(".workspace input:not([type=checkbox])")) == labels.size
   label = labels[Int(place) % labels.size]
   (before, in_force) = (saved_meeting(tab), tab.value(role(:field, label)))
@@ -133,7 +121,7 @@ test "in a real browser, a slow click or a tap stops at a refused edit in any fi
   tab = open_in_chromium()
   if is_touch { tab.resize(390, 800) }
 
-  for label in fields(false) {
+  for label in field_labels(false) {
     tab.type(role(:field, label), "5x")
     if is_touch {
       tab.tap(button.label)

@@ -6,9 +6,27 @@ import ./examples
 import ./rules/counts { Counts, Field }
 import ./rules/meeting { Meeting }
 
+// How a roll of "A close vote" begins.
+pub const attendance =
+  "Present: Amara, Bao, Carmen, Dmitri, Esi, Farid, Greta, Hiro, Imani, Jonas. "
+    + "Absent: Kavya, Luis."
+
 pub fn link_to(meeting: Meeting) -> Text { "/#{codec.base64_url(json.encode(meeting))}" }
 
 pub fn open_meeting(meeting: Meeting) -> BrowserTab { open_tab(link_to(meeting)) }
+
+// Reloads the page with this text as its saved meeting.
+pub fn reload_with(tab: BrowserTab, saved: Str) {
+  tab.store(:unsent, "meeting", saved)
+  tab.reload()
+}
+
+// Opens a meeting from a save, which unlike a link holds the minutes and adds no step of Undo.
+pub fn open_saved(meeting: Meeting) -> BrowserTab {
+  tab = open_tab("/")
+  reload_with(tab, json.encode(meeting))
+  tab
+}
 
 // The simulated browser has no touch screen, so asking for one moves a test to Chromium.
 pub fn open_in_chromium() -> BrowserTab {
@@ -23,6 +41,22 @@ pub fn copy_link(tab: BrowserTab) -> Text {
   tab.click("Copy a link to this vote")
   (_, some(fragment)) = (tab.copied() else "").cut('#') else panic("no link was copied")
   "/#{fragment}"
+}
+
+// The labels of each bylaw's fields.
+pub table Bylaw | fraction: Str        | minimum: Str         | fixed: Str {
+  quorum        | "Quorum: fraction"   | "Minimum attendance" | "Members needed"
+  majority      | "Majority: fraction" | "Minimum yes votes"  | "Yes votes needed"
+}
+
+// Every field of the counts and the bylaws, when both bylaws are fixed numbers or both are shares.
+pub fn field_labels(is_fixed: Bool) -> List<Text> {
+  var labels = Field.all.map(field => "{field.label}")
+  for bylaw in Bylaw.all {
+    if is_fixed { labels.push(bylaw.fixed) } else { labels += [bylaw.fraction, bylaw.minimum] }
+  }
+
+  labels
 }
 
 pub fn enter(tab: BrowserTab, label: Str, text: Str) {

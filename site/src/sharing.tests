@@ -1,6 +1,8 @@
 import test_tabs { open_tab }
 import ./examples
-import ./secretary { headline, reasons, results, saved_meeting, shown_counts }
+import ./secretary {
+  copy_link, headline, reasons, reload_with, results, saved_meeting, shown_counts,
+}
 
 with test_tabs
 
@@ -10,10 +12,7 @@ fn shared_address() -> Text {
   tab.type("Motion", "Café #2, 100%")
   tab.click("Yes: one more")
   tab.click("Majority: 2/3")
-  tab.click("Copy a link to this vote")
-  copied = tab.copied() else panic("nothing was copied")
-  (_, some(fragment)) = copied.cut('#') else panic("the link has no #")
-  "/#{fragment}"
+  copy_link(tab)
 }
 
 test "a link opens the same vote elsewhere, and a reload keeps what's added" {
@@ -100,8 +99,7 @@ test "a meeting that the first version saved or linked opens with the same verdi
     .replace("QUORUM", first_requirement(quorum.0, quorum.1))
     .replace("MAJORITY", first_requirement(majority.0, majority.1))
   saved = open_tab("/")
-  saved.store(:unsent, "meeting", text)
-  saved.reload()
+  reload_with(saved, text)
   for tab in [saved, open_tab("/#{codec.base64_url(text)}", browser: "other")] {
     expect headline(tab) == verdict and reasons(tab)[0] == position
     expect saved_meeting(tab).board.seats.all(seat => seat.guess is none)

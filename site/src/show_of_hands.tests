@@ -1,18 +1,15 @@
 // "The rest vote yes".
-import test_tabs { css, open_blank_tab, open_tab, role, wait }
+import test_tabs { css, open_tab, role, wait }
 import ./examples
 import ./rules/meeting { Meeting }
 import ./secretary {
-  copy_minutes, enter, headline, link_to, marked, open_meeting, pick, press, question, reasons,
-  record, results, saved_meeting, score, shown_counts,
+  attendance, copy_minutes, enter, headline, link_to, marked, open_in_chromium, open_meeting, pick,
+  press, question, reasons, record, results, saved_meeting, score, shown_counts,
 }
 
 with test_tabs
 
 const rest = "The rest vote yes"
-
-const attendance = "Present: Amara, Bao, Carmen, Dmitri, Esi, Farid, Greta, Hiro, Imani, Jonas. "
-  + "Absent: Kavya, Luis."
 
 const first = "1. Motion: “Relicense the compiler under Apache 2.0”. "
   + "Present: 10 of the 12 members in office. Recused: 1, with 1 in the room. "
@@ -166,9 +163,7 @@ test "a press keeps the no that another tab has just recorded" {
 
 test "on a phone the button is beside Clear votes, and a tap enters a last count first" {
   set_time_limit(120s)
-  tab = open_blank_tab()
-  tab.add_touch_screen()
-  tab.visit("/")
+  tab = open_in_chromium()
   tab.resize(340, 700)
   (button, clear) = (tab.bounding_box(rest), tab.bounding_box("Clear votes"))
   expect button.y == clear.y and button.height == clear.height and button.width >= clear.width

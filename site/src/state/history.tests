@@ -1,7 +1,9 @@
 import json
 import test_tabs { open_tab, wait }
 import ../rules/meeting { Meeting }
-import ../secretary { copy_minutes, enter, headline, marked, reasons, reopen, score, shown_counts }
+import ../secretary {
+  copy_minutes, enter, headline, marked, reasons, reload_with, reopen, score, shown_counts,
+}
 
 with test_tabs
 
@@ -46,8 +48,7 @@ test "two tabs share the meeting, and neither can undo the other's work" {
 
 test "the calculator works when storage is damaged or full" {
   tab = open_tab("/")
-  tab.store(:unsent, "meeting", `{"board":{"seats":[]}}`)
-  tab.reload()
+  reload_with(tab, `{"board":{"seats":[]}}`)
   tab.set_storage_full(true)
   tab.click("Yes: one more")
   tab.click("No: one more")
@@ -62,8 +63,7 @@ test "she's told when her saved meeting can't be read, until she starts on anoth
 
   whole = tab.stored(:unsent, "meeting") else panic("nothing was saved")
   damaged = each(whole.first_bytes(200), whole.replace(`"minimum":1`, `"minimum":0`))
-  tab.store(:unsent, "meeting", damaged)
-  tab.reload()
+  reload_with(tab, damaged)
   expect tab.is_visible(warning) and shown_counts(tab) == "13 1 10 1 0 4 2 0"
   tab.click("New")
   expect not tab.is_visible(warning)
@@ -97,8 +97,7 @@ test "a save is written just as it was read" {
 test "each kind of mark in a save keeps its meaning, and a recorded motion its own majority" {
   box = "For this motion only"
   tab = open_tab("/")
-  tab.store(:unsent, "meeting", with_every_mark)
-  tab.reload()
+  reload_with(tab, with_every_mark)
   expect score(tab) == "1–0, 1 yet to vote"
   expect marked(tab) == ["Ada: Yes (a guess)", "Bo: Absent (a guess)"]
   expect copy_minutes(tab)

@@ -2,7 +2,7 @@ import json
 import test_tabs { BrowserTab, css, open_tab, role }
 import ../examples
 import ../rules/counts { Counts, Field }
-import ../secretary { enter, saved_meeting }
+import ../secretary { Bylaw, enter, saved_meeting }
 
 with test_tabs
 
@@ -11,15 +11,15 @@ fn in_force(tab: BrowserTab) -> List<(Text, Text)> {
   meeting = saved_meeting(tab)
   counts = Counts.from_tally(meeting.board.tally())
   var fields = Field.all.map(field => ("{field.label}", "{counts.get(field)}"))
-  for (subject, minimum, fixed, requirement) in [
-    ("Quorum", "Minimum attendance", "Members needed", meeting.bylaws.quorum.requirement),
-    ("Majority", "Minimum yes votes", "Yes votes needed", meeting.bylaws.majority.requirement),
+  for (bylaw, requirement) in [
+    (Bylaw.quorum, meeting.bylaws.quorum.requirement),
+    (Bylaw.majority, meeting.bylaws.majority.requirement),
   ] {
     if requirement.share is some(share) {
-      fields.push(("{subject}: fraction", "{share.numerator}/{share.denominator}"))
-      fields.push((minimum, "{requirement.minimum}"))
+      fields.push((bylaw.fraction, "{share.numerator}/{share.denominator}"))
+      fields.push((bylaw.minimum, "{requirement.minimum}"))
     } else {
-      fields.push((fixed, "{requirement.minimum}"))
+      fields.push((bylaw.fixed, "{requirement.minimum}"))
     }
   }
 

@@ -1,11 +1,13 @@
-import json
 import test_tabs { BrowserTab, css, open_tab, role }
+import ../examples
 import ../rules/board { Board, Seat }
 import ../rules/bylaws { Bylaws }
 import ../rules/counts { Counts }
 import ../rules/meeting { Meeting }
 import ../rules/threshold { Comparison, Requirement, Threshold }
-import ../secretary { enter, enter_counts, headline, open_meeting, reasons, saved_meeting }
+import ../secretary {
+  enter, enter_counts, headline, open_meeting, open_saved, reasons, saved_meeting,
+}
 
 with test_tabs
 
@@ -148,10 +150,7 @@ const unusual = Bylaws {
 }
 
 fn open_unusual() -> BrowserTab {
-  tab = open_tab("/")
-  tab.store(:unsent, "meeting", json.encode(Meeting { ..saved_meeting(tab), bylaws: unusual }))
-  tab.reload()
-  tab
+  open_saved(Meeting { ..examples.close_vote, bylaws: unusual })
 }
 
 test "the form shows the bylaws that are in force" {

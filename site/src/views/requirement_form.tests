@@ -1,11 +1,10 @@
-import json
 import test_tabs { css, open_tab, wait }
 import ../clerk
 import ../examples
 import ../rules/meeting { Meeting }
 import ../rules/samples { Few }
 import ../rules/threshold { Threshold }
-import ../secretary { enter, headline, link_to, saved_meeting }
+import ../secretary { enter, headline, link_to, open_saved, saved_meeting }
 
 with test_tabs
 
@@ -95,9 +94,7 @@ test "a fixed number and a fraction's minimum never get each other's value, or a
   tries: Tries,
 ) {
   var wish = Wish { numerator: 2, denominator: 3, minimum: 1 + 2 * minimum }, earlier = List<Wish>()
-  tab = open_tab("/")
-  tab.store(:unsent, "meeting", json.encode(wished_for(subject, wish)))
-  tab.reload()
+  tab = open_saved(wished_for(subject, wish))
 
   for step in [Try.fix_number] + tries + [Try.go_back] {
     before = copy wish

@@ -1,15 +1,13 @@
 import test_tabs { open_tab, role, wait }
 import ../rules/counts { Field }
-import ../secretary { enter, headline }
+import ../secretary { Bylaw, enter, headline }
 
 with test_tabs
 
 // Every number field, with the least that it takes.
 fn number_fields() -> List<(Text, Int)> {
   Field.all.map(field => ("{field.label}", Int(field == :seats)))
-    + ["Minimum attendance", "Minimum yes votes", "Members needed", "Yes votes needed"].map(
-      label => ("{label}", 1)
-    )
+    + Bylaw.all.flat_map(bylaw => [("{bylaw.minimum}", 1), ("{bylaw.fixed}", 1)])
 }
 
 test "every number field keeps a number in its range, and otherwise says what the range is" {
@@ -17,8 +15,8 @@ test "every number field keeps a number in its range, and otherwise says what th
   complaint = "“{label}” takes a whole number from {least} to 60."
 
   tab = open_tab("/")
-  if label == "Members needed" { tab.click("Quorum: a number") }
-  if label == "Yes votes needed" { tab.click("Majority: a number") }
+  if label == Bylaw.quorum.fixed { tab.click("Quorum: a number") }
+  if label == Bylaw.majority.fixed { tab.click("Majority: a number") }
   enter(tab, label, "{least}")
   expect tab.value(role(:field, label)) == "{least}" and not tab.is_visible(complaint)
   enter(tab, label, "60")
