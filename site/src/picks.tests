@@ -1,9 +1,9 @@
 // What a pick at a chair, or under Names, does to the counts.
 import test_tabs { BrowserTab, css, open_tab, role, wait }
-import ./rules/board { Board, Guess, Seat }
+import ./rules/board { Board, Seat }
 import ./rules/counts { Field }
 import ./rules/meeting { Meeting }
-import ./rules/samples { Few }
+import ./rules/samples { Few, SampleChair }
 import ./rules/tally { Status }
 import ./secretary {
   call_roll, enter, headline, marked, menu_of, messages, open_meeting, pick, saved_meeting, score,
@@ -110,24 +110,19 @@ test "the form doesn't suggest that a pick replaces a guess" {
 }
 
 // A mark about a vote is only ever on a chair that may vote.
-data SampleChair { status: Status, is_named: Bool, guess: Guess? }
-  where guess is none or guess == :attendance or status is :yes | :no | :abstain | :waiting
+type RealChair = SampleChair
+  where it.guess is none | some(:attendance) or it.status is :yes | :no | :abstain | :waiting
 
-type SampleChairs = List<SampleChair> where 1 <= it.size <= 4
+type RealChairs = List<RealChair> where 1 <= it.size <= 4
 
 test "a pick changes one chair, and names each count that it changes and that rested on a guess" (
-  start: SampleChairs,
+  start: RealChairs,
   seat: u8,
   status: Status,
   is_under_names: Bool,
 ) {
   set_time_limit(120s)
-  var seats = start.map(it => Seat {
-    name: if it.is_named { "Ada" } else { "" },
-    status: it.status,
-    guess: it.guess,
-  })
-
+  var seats = start.map(it => it.seat("Ada"))
   tab = open_meeting(Meeting { board: Board { seats } })
   index = Int(seat) % seats.size
   before = counted(chairs(tab))

@@ -1,4 +1,4 @@
-import ./samples { SampleTally }
+import ./samples { SampleChair, SampleTally }
 
 const trio = Board {
   seats: [
@@ -83,16 +83,15 @@ fn has_lost_a_member(before: [Seat], after: [Seat]) -> Bool {
   )
 }
 
-data SampleSeat { status: Status, is_named: Bool }
-type SampleSeats = List<SampleSeat> where 1 <= it.size <= 12
+type Chairs = List<SampleChair> where 1 <= it.size <= 12
 
 test "a name is lost only if no nameless chair could have gone instead" (
-  start: SampleSeats,
+  start: Chairs,
   kept: [Status?; 12],
 ) {
   var before = List<Seat>(), goal = List<Seat>()
-  for index, seat in start {
-    before.push(Seat { name: if seat.is_named { "{index}" } else { "" }, status: seat.status })
+  for index, chair in start {
+    before.push(Seat { ..chair.seat("{index}"), guess: none })
     if kept[index] is some(status) { goal.push(Seat { status }) }
   }
 
@@ -111,40 +110,29 @@ test "a name is lost only if no nameless chair could have gone instead" (
 }
 
 // Few states, so that chairs often share one.
-table Common | status: Status {
-  yes        | :yes
-  no         | :no
-  waiting    | :waiting
-  recused    | :recused
-  absent     | :absent
-  vacant     | :vacant
-}
+type Common = Status where it is :yes | :no | :waiting | :recused | :absent | :vacant
+type CommonChair = SampleChair where Common.of(it.status) is not none
 
-data SampleChair { was: Common, is_named: Bool, guess: Guess?, goal: Common? }
-type SampleChairs = List<SampleChair> where 1 <= it.size <= 12
+// A chair, and the state that a count asks for in its place, unless the board is to lose a seat.
+data Move { chair: CommonChair, goal: Common? }
+type Moves = List<Move> where 1 <= it.size <= 12
 
 // Each chair can be told by its name, which for a nameless one is so many spaces.
-fn numbered(chairs: [SampleChair]) -> Board {
-  Board {
-    seats: List.filled_by(chairs.size, i => Seat {
-      name: if chairs[i].is_named { "{i}" } else { " ".repeat(i) },
-      status: chairs[i].was.status,
-      guess: chairs[i].guess,
-    }),
-  }
+fn numbered(moves: [Move]) -> Board {
+  Board { seats: List.filled_by(moves.size, i => moves[i].chair.seat("{i}", " ".repeat(i))) }
 }
 
-fn target(chairs: [SampleChair]) -> Tally {
-  seats = chairs.filter_map(chair => chair.goal.map(it => Seat { status: it.status }))
+fn target(moves: [Move]) -> Tally {
+  seats = moves.filter_map(move => move.goal.map(status => Seat { status }))
   Board { seats: if seats.is_empty() { [Seat { status: :yes }] } else { seats } }.tally()
 }
 
 test "a count changes the guesses first, and marks just what it changes, unless a member goes" (
-  chairs: SampleChairs,
+  moves: Moves,
 ) {
-  before = numbered(chairs)
+  before = numbered(moves)
   var after = copy before
-  after.rearrange(target(chairs))
+  after.rearrange(target(moves))
 
   is_doubted = has_lost_a_member(before.seats, after.seats)
   for seat in after.seats {
@@ -168,11 +156,11 @@ test "a count changes the guesses first, and marks just what it changes, unless 
   }
 }
 
-test "guesses have no say in which names a shrinking board keeps" (chairs: SampleChairs) {
-  var board = numbered(chairs)
-  var plain = numbered(chairs.map(it => SampleChair { ..it, guess: none }))
-  board.rearrange(target(chairs))
-  plain.rearrange(target(chairs))
+test "guesses have no say in which names a shrinking board keeps" (moves: Moves) {
+  var board = numbered(moves)
+  var plain = Board { seats: board.seats.map(seat => Seat { ..seat, guess: none }) }
+  board.rearrange(target(moves))
+  plain.rearrange(target(moves))
   expect names(board) == names(plain)
 }
 
@@ -231,10 +219,10 @@ test "after any counts, a table with no mark about attendance has just the membe
   recorded: [Common; 4],
   recounts: LaterCounts,
 ) {
-  start = Board { seats: List.filled_by(4, i => Seat { name: "{i}", status: recorded[i].status }) }
+  start = Board { seats: List.filled_by(4, i => Seat { name: "{i}", status: recorded[i] }) }
   var board = copy start
   for recount in recounts {
-    board.rearrange(Board { seats: recount.map(it => Seat { status: it.status }) }.tally())
+    board.rearrange(Board { seats: recount.map(status => Seat { status }) }.tally())
   }
 
   if members(board).is_empty() or board.seats.any(seat => seat.guess == :attendance) { return }

@@ -1,6 +1,7 @@
 // Generated boards for tests. They're kept small, since that's where votes are close.
+import ./board { Guess, Seat }
 import ./bylaws { Bylaws, MajorityBase, MajorityRule, QuorumBase, QuorumRule, RecusalRule }
-import ./tally { Tally }
+import ./tally { Status, Tally }
 import ./threshold { Comparison, Requirement, Threshold }
 
 pub type Few = Int where 0 <= it <= 5
@@ -10,6 +11,13 @@ pub data SampleTally { numbers: [Few; 8] }
 pub fn SampleTally.tally(self) -> Tally {
   [yes, no, abstain, waiting, recused, recused_away, absent, vacant] = @numbers
   Tally { yes, no, abstain, waiting, recused, recused_away, absent, vacant }
+}
+
+pub data SampleChair { status: Status, is_named: Bool, guess: Guess? }
+
+// `name` is used only if the chair is a named one, and `blank` otherwise.
+pub fn SampleChair.seat(self, name: Str, blank: Str = "") -> Seat {
+  Seat { name: if @is_named { name } else { blank }, status: @status, guess: @guess }
 }
 
 // Sixths cover a third, a half and two thirds. No sixths stands for a fixed number.
