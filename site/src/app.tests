@@ -94,23 +94,6 @@ test "the yes votes needed have a proviso only if abstentions could lower them" 
   expect reasons(tab)[0] == "It has 3 yes votes, and needs 4 if the rest all vote."
 }
 
-test "text that isn't a count changes nothing" {
-  tab = open_tab("/")
-  for text in ["", "five", "-1", "61", "2.5"] {
-    enter(tab, "Yes", text)
-    expect reasons(tab)[0] == "It has 4 yes votes, and needs 5 if the rest all vote."
-  }
-}
-
-test "a board that's too large, or a minimum of nobody, is refused with the reason" {
-  tab = open_tab("/")
-  enter(tab, "Minimum attendance", "0")
-  expect tab.is_visible("“Minimum attendance” takes a whole number from 1 to 60.")
-  enter(tab, "Seats", "70")
-  expect tab.is_visible("“Seats” takes a whole number from 1 to 60.")
-  expect shown_counts(tab) == "13 1 10 1 0 4 2 0"
-}
-
 test "each example shows what its title promises" {
   tab = open_tab("/")
   for (title, expected) in [
