@@ -67,7 +67,7 @@ SLIPS = [
     ("a stale drawing can be clicked", "app.stet",
      "inert={@is_stale}", "inert={false}", "app.tests"),
     ("Clear votes skips the chairs", "state.stet",
-     "  change(it => it.meeting.board.clear_votes())\n", "", "app.tests"),
+     "  change(it => it.meeting.board.clear_votes())\n", "", "views/counts_form.tests"),
     ("redo has the wrong keys", "undo_keys.stet", "mod+shift+z", "mod+shift+y", "state/history.tests"),
 
     # The claims and tests permitted these until a review.

@@ -1,5 +1,6 @@
 import test_tabs { css, open_tab, role }
-import ../secretary { enter, headline, reasons }
+import ../rules/counts { Counts }
+import ../secretary { enter, enter_counts, headline, reasons, shown_counts }
 
 with test_tabs
 
@@ -71,4 +72,56 @@ test "keys take effect on Enter or on leaving, and dim the answer until then" {
   tab.type("Minimum attendance", "9")
   tab.click("Quorum: a number")
   expect tab.value("Members needed") == "9"
+}
+
+test "a close vote is followed until it's settled" {
+  tab = open_tab("/")
+  expect shown_counts(tab) == "13 1 10 1 0 4 2 0"
+  expect tab.texts(css(".room h3 small")) == ["12 in office", "2 absent", "3 yet to vote"]
+  expect headline(tab) == "It could go either way. Not settled"
+  expect reasons(tab) == [
+    "It has 4 yes votes, and needs 5 if the rest all vote.",
+    "1 more yes vote would make it certain. 3 more no votes would rule it out.",
+    "One departure wouldn’t void it. The quorum has 3 to spare.",
+  ]
+
+  tab.click("Yes: one more")
+  expect headline(tab) == "The motion carries. Settled"
+  expect reasons(tab)[1..] == [
+    "The 2 members yet to vote can’t change that.",
+    "One departure wouldn’t void it, but could change the result.",
+    "If 1 absent member came in, the result would be open again.",
+  ]
+}
+
+test "a smaller board can be typed over a larger one, and its bare quorum is flagged" {
+  tab = open_tab("/")
+  enter_counts(tab, Counts { seats: 7, present: 4, recused_away: 1, yes: 2, no: 2 })
+  expect tab.texts(css(".room h3 small")) == ["7 in office", "3 absent", "0 yet to vote"]
+  expect headline(tab) == "The motion fails. Settled"
+  expect reasons(tab) == [
+    "It has 2 yes votes, and needs 3.",
+    "Nobody in the room is left to vote.",
+    "One departure would void it. Everyone who counts toward the quorum has to stay.",
+    "If 1 absent member came in (none recused), the result would be open again.",
+  ]
+}
+
+test "a unanimous vote doesn't carry without a quorum" {
+  tab = open_tab("/")
+  enter_counts(tab, Counts { seats: 10, present: 4, yes: 4 })
+  expect headline(tab) == "There is no quorum. No valid vote"
+  expect reasons(tab) == [
+    "A quorum takes 6 members, and the count is 4.",
+    "No motion can carry, however anyone votes.",
+    "Call in 2 members who would count toward it.",
+  ]
+}
+
+test "the yes votes needed have a proviso only if abstentions could lower them" {
+  tab = open_tab("/")
+  enter_counts(tab, Counts { seats: 7, present: 7, yes: 3, no: 3 })
+  expect reasons(tab)[0] == "It has 3 yes votes, and needs 4."
+  enter_counts(tab, Counts { seats: 6, present: 6, yes: 3, no: 2 })
+  expect reasons(tab)[0] == "It has 3 yes votes, and needs 4 if the rest all vote."
 }

@@ -68,3 +68,13 @@ test "while the counts don't add up, Names says why and takes a name, but no sta
       + "Absent: Kavya, Luis. Recused: Jonas. For: Amara, Bao, Carmen, Dmitri. "
       + "Against: Esi, Farid, Gerda, Hiro, Imani."
 }
+
+test "a name is kept however the dialog closes, and typing it is one step to undo" {
+  tab = open_tab("/")
+  tab.click("Names")
+  for typed in ["Z", "Zo", "Zoë"] { tab.type("Seat 2", typed) }
+  tab.press("escape")
+  expect tab.is_visible("Zoë: Yes")
+  tab.click("Undo")
+  expect tab.is_visible("Bao: Yes") and tab.is_disabled("Undo")
+}

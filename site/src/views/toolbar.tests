@@ -1,5 +1,7 @@
 import test_tabs { BrowserTab, css, open_tab, role }
-import ../secretary { enter, link_to, pick, question, record, saved_meeting, shown_counts }
+import ../secretary {
+  enter, headline, link_to, pick, question, record, saved_meeting, shown_counts,
+}
 
 with test_tabs
 
@@ -76,4 +78,38 @@ test "a recorded motion is counted in the question, even if the table is as New 
   expect saved_meeting(tab).vote() == examples.blank.vote()
   _ = ask_for_another(tab, opener)
   expect question(tab).ends_with("saved in this browser. 1 recorded motion would go too.")
+}
+
+test "each example shows what its title promises" {
+  tab = open_tab("/")
+  for (title, expected) in [
+    ("Exactly half", "The motion fails. Settled"),
+    ("Someone has a train to catch", "The motion carries. Settled"),
+    ("A full room with no quorum", "There is no quorum. No valid vote"),
+    ("Six to one, and it fails", "The motion fails. Settled"),
+    ("Abstaining to break the quorum", "It could go either way. Not settled"),
+  ] {
+    tab.click("Examples")
+    tab.click(title)
+    expect headline(tab) == expected
+    expect tab.is_visible(css(".urgent")) == title.contains("train")
+  }
+}
+
+test "a new meeting starts empty, and Undo brings back the old one" {
+  tab = open_tab("/")
+  tab.click("New")
+  tab.click("New")
+  expect shown_counts(tab) == "7 0 7 0 0 0 0 0" and tab.value("Motion") == ""
+  tab.click("Undo")
+  expect shown_counts(tab) == "13 1 10 1 0 4 2 0"
+}
+
+test "looking at an example doesn't cost her the meeting that she saved" {
+  tab = open_tab("/")
+  tab.type("Motion", "Hire an auditor")
+  tab.click("Examples")
+  tab.click("Exactly half")
+  tab.reload()
+  expect tab.value("Motion") == "Hire an auditor"
 }
