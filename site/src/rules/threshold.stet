@@ -5,7 +5,7 @@ import json { Json }
 pub const max_seats = 60
 
 // A number of seats, people or votes.
-pub type Count = Int where 0 <= it <= max_seats, "Enter a whole number from 0 to 60."
+pub type Count = Int where 0 <= it <= max_seats
 
 // The top or bottom of a fraction. A thousand allows a percentage with one decimal place.
 pub type Term = Int where 1 <= it <= 1000

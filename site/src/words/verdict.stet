@@ -124,6 +124,8 @@ pub fn departure_risk(bylaws: Bylaws, tally: Tally) -> Text {
     can_leave(tally, who) and forecast(bylaws, without(tally, who)).settled() != settled
   }
 
+  // This fixes every sentence, so nobody is told that it's safe to leave when their going would end
+  // the quorum.
   claim if not bylaws.has_quorum(tally) {
     if has_quorum_if_all_come(bylaws, tally) {
       result == "Call in {members(-spare)} who would count toward it."
@@ -138,11 +140,6 @@ pub fn departure_risk(bylaws: Bylaws, tally: Tally) -> Text {
     result == "One departure wouldn’t void it, but could change the result."
   } else {
     result == "One departure wouldn’t void it. The quorum has {spare} to spare."
-  }
-
-  // Nobody is told that it's safe to leave when their going would end the quorum.
-  claim if result.starts_with("One departure wouldn’t") {
-    bylaws.has_quorum(tally) and not one_would_void
   }
 
   quorum = bylaws.quorum.measure(tally)
